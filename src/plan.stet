@@ -1,0 +1,86 @@
+// A change as the travel manager writes it: who is affected, and the steps to take.
+import json { Json }
+import unicode
+
+// An id names files in the shared folder, which may be on a disk that ignores case.
+pub type Id = Text
+  where is_id(it), "must be 1 to 200 lower-case letters, digits, hyphens or underscores"
+
+pub type Label = Text where is_label(it), "must be one line of text that isn't blank"
+pub type ShellLine = Text where is_shell_line(it), "must be a command"
+pub type Seconds = Int where it >= 1
+
+const id_characters = ascii_set_where(c => c is 'a'..='z' | '0'..='9' | '-' | '_')
+
+fn is_id(text: Str) -> Bool {
+  1 <= text.size <= 200 and text.bytes.all(c => id_characters.has(c))
+}
+
+fn is_label(text: Str) -> Bool {
+  not unicode.trim(text).is_empty() and not text.chars.any(c => c.is_unsafe_to_print())
+}
+
+fn is_shell_line(text: Str) -> Bool { not text.is_blank() and not text.has(0) }
+
+// What a step means to a traveler, such as a move of their "hotel" from one house to another.
+pub data Arrangement { kind: Label, from: Label? = none, to: Label }
+
+pub data Step {
+  name: Label,
+  run: ShellLine,
+  check: ShellLine,
+  undo: ShellLine? = none,
+  irreversible: Bool = false,
+  arrangement: Arrangement? = none,
+  musicians: List<Label>? = none,  // If it's only for some of the change's musicians.
+  phone: Label? = none,
+  timeout_seconds: Seconds? = none,
+} where not irreversible or undo is none, "an irreversible step can't have an undo command"
+
+pub data Plan { id: Id, musicians: List<Label>, steps: List<Step> }
+  where are_names(musicians), "a change needs at least one musician, each listed once",
+    are_names(steps.map(step => step.name)),
+    "a change needs at least one step, each with its own name",
+    steps.all(step => step.is_within(musicians)),
+    "a step's musicians must be some of the change's, each listed once",
+    can_be_unwound(steps),
+    "a step needs an undo command, unless it or an earlier one is irreversible"
+
+pub Plan is Json
+
+// Two spellings with the same key are the same name. Case and spacing don't count, and nor do the
+// invisible characters that come with pasted text.
+pub fn name_key(name: Str) -> Text {
+  var visible = ""
+  for c in name.chars {
+    if not unicode.is_default_ignorable(c) { visible.push_char(c) }
+  }
+
+  unicode.words(unicode.name_key(visible)).join(" ")
+}
+
+fn are_names(names: [Label]) -> Bool {
+  not names.is_empty() and Set.of(names.map(name => name_key(name))).size == names.size
+}
+
+fn Step.is_within(self, group: [Label]) -> Bool {
+  names = @musicians else return true
+  are_names(names) and in_both(names, group).size == names.size
+}
+
+fn can_be_unwound(steps: [Step]) -> Bool {
+  every at, step in steps {
+    step.undo is not none or any i in 0..=at { steps[i].irreversible }
+  }
+}
+
+// Those of `names` who are also among `others`.
+pub fn in_both(names: [Label], others: [Label]) -> List<Label> {
+  keys = Set.of(others.map(other => name_key(other)))
+  names.filter(name => keys.has(name_key(name)))
+}
+
+pub fn Plan.musicians_of(self, step: Step) -> List<Label> { step.musicians else @musicians }
+
+// A misspelled field is refused, since it might have been "irreversible".
+pub fn parse(source: [u8]) -> Plan { json.decode_strict<Plan>(source) }

@@ -1,0 +1,50 @@
+const sample = `
+  {
+    "id": "vienna-2",
+    "musicians": ["Ana Ruiz", "Ben"],
+    "steps": [
+      {"name": "coach", "run": "book", "check": "ask", "undo": "cancel", "timeout_seconds": 30,
+       "arrangement": {"kind": "coach", "from": "09:00", "to": "14:00"}, "phone": "555 0100"},
+      {"name": "freight", "run": "ship", "check": "ask", "irreversible": true, "musicians": ["ben"]},
+      {"name": "hotel", "run": "move", "check": "ask"}
+    ]
+  }
+  `
+
+// Why the sample is refused once `part` is replaced.
+fn refusal(part: Str, replacement: Str) -> Text {
+  _ = parse(sample.replace(part, replacement)) catch e { return "{e}" }
+  "accepted"
+}
+
+test "a change is read with all of its parts" {
+  plan = parse(sample)
+  expect plan.steps.map(step => step.irreversible) == [false, true, false]
+  expect plan.steps[0].arrangement == Arrangement { kind: "coach", from: "09:00", to: "14:00" }
+  expect plan.musicians_of(plan.steps[0]) == ["Ana Ruiz", "Ben"]
+  expect plan.musicians_of(plan.steps[1]) == ["ben"]
+}
+
+test "a change that couldn't be unwound is refused" {
+  expect refusal(`"undo": "cancel",`, "").contains("needs an undo command")
+  expect refusal(`"irreversible": true,`, "").contains("needs an undo command")
+  expect refusal(`"run": "ship"`, `"run": "ship", "undo": "x"`).contains("can't have an undo")
+  expect refusal("irreversible", "irreversable").contains("irreversable")
+}
+
+test "names and commands have to make sense" {
+  expect refusal("vienna-2", each("", "../x", "Vienna", "a.b")).contains("lower-case letters")
+  expect refusal("Ana Ruiz", " BEN ").contains("each listed once")
+  expect refusal("Ana Ruiz", each(" ", `a\nb`, `a\tb`, `\u001b[2J`)).contains("one line of text")
+  expect refusal(`["Ana Ruiz", "Ben"]`, "[]").contains("at least one musician")
+  expect refusal(`["ben"]`, each(`["Cy"]`, "[]")).contains("some of the change's")
+  expect refusal(`"hotel"`, `"coach"`).contains("its own name")
+  expect refusal("move", each(" ", `a\u0000`)).contains("must be a command")
+  expect refusal("30", "0").contains("timeout_seconds")
+  expect parse(`{"id": "a", "musicians": ["Ana"], "steps": []}`) fails _
+}
+
+test "a musician is the same person however the name is typed" {
+  typed: Label = each("zoë ito", " ZOË  Ito ", "Zoe\u{308} Ito", "Zoë\u{a0}Ito", "Zoë Ito\u{200b}")
+  expect in_both(["Ben", "Zoë Ito"], [typed, "Benn"]) == ["Zoë Ito"]
+}
