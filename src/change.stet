@@ -1,0 +1,130 @@
+// How far a change has got, and the rules for where it goes next. This is the record that's saved,
+// and it holds all that a stranger needs to settle the change.
+import json { Json }
+import ./plan { Plan, Step }
+
+// What became of a step that the change got past. One that it `found` was in place already, so it
+// isn't this change's to undo.
+pub type Fate = made | found | undone
+
+// How far the current step's command has got. It's `started` if it may have run, and `reported`
+// once it has said that it worked.
+pub type Attempt = untouched | started | reported
+
+// What a check says of a step.
+pub type Finding = in_place | not_in_place | unknown
+
+pub type Move = move_on | run_command | turn_back | phone
+
+pub type Change {
+  pub readonly number: Int,  // Changes are numbered in the order that they claimed their musicians.
+  pub readonly plan: Plan,
+  pub readonly folder: Text,  // Where its commands run.
+  pub readonly passed: List<Fate> = [],
+  pub readonly is_unwinding: Bool = false,
+  pub readonly attempt: Attempt = :untouched,
+  pub readonly problem: Text? = none,  // Why the current step needs a phone call.
+}
+  claim @passed.size <= @plan.steps.size
+
+  // A change that's past an irreversible step isn't being undone, and none of it ever was.
+  claim if @is_unwinding {
+    every at in 0..@passed.size { not @plan.steps[at].irreversible }
+  }
+  claim @is_unwinding or not @passed.has(:undone)
+
+  // No step is undone while a later one that the change made still stands.
+  // allow(slow-guard): a change has few steps, and each costs several processes.
+  claim every later in 0..@passed.size {
+    every earlier in 0..later { @passed[earlier] != :undone or @passed[later] != :made }
+  }
+
+  // There's no way back from an irreversible step, nor from turning back.
+  claim every method {
+    if (old self).is_committed() { @is_committed() }
+  }
+  claim every method {
+    if old @is_unwinding { @is_unwinding }
+  }
+
+pub Change is Json { is_saved = true }
+
+pub fn Change.new(number: Int, take plan: Plan, take folder: Text) -> Change {
+  Change { number, plan, folder }
+}
+
+// Whether it's past an irreversible step.
+pub fn Change.is_committed(self) -> Bool {
+  any at in 0..@passed.size { @plan.steps[at].irreversible }
+}
+
+// The position of the step to make or undo next, or none if nothing is left to do.
+pub fn Change.position(self) -> Int? {
+  if @is_unwinding { return @passed.find_last_where(fate => fate == :made) }
+  if @passed.size < @plan.steps.size { @passed.size } else { none }
+}
+
+pub fn Change.is_settled(self) -> Bool {
+  // Nobody is let go with half of a change.
+  claim result
+    == if @is_unwinding { not @passed.has(:made) } else { @passed.size == @plan.steps.size }
+
+  @position() is none
+}
+
+pub fn Change.step(self) -> read Step {
+  @plan.steps[@position() else panic("a settled change has no current step")]
+}
+
+// What to do about the current step, which has just been checked. `has_failed` says that this
+// invocation has already tried its command in vain.
+pub fn Change.next_move(self, finding: Finding, has_failed: Bool) -> Move {
+  claim (result == :move_on) == (finding == if @is_unwinding { :not_in_place } else { :in_place })
+  claim if result == :run_command { finding != :unknown and @attempt != :reported }
+
+  // A step that may have gone through, which may be the irreversible one, is never left behind.
+  claim if result == :turn_back {
+    not @is_committed() and (@attempt == :untouched or finding == :not_in_place)
+  }
+
+  may_turn_back = not @is_unwinding and not @is_committed()
+  if finding == :unknown {
+    return if may_turn_back and @attempt == :untouched { :turn_back } else { :phone }
+  }
+
+  if (finding == :in_place) != @is_unwinding { return :move_on }
+  match @attempt {
+    :untouched => :run_command
+    :started if may_turn_back => :turn_back
+    :started => if has_failed { :phone } else { :run_command }
+    // The supplier may only be slow to show it, so it's neither safe to repeat nor to give up on.
+    :reported => :phone
+  }
+}
+
+// The current step is in place or, if the change is unwinding, gone.
+pub fn Change.move_on(edit self) {
+  at = @position() else panic("a settled change can't move on")
+  if @is_unwinding {
+    @passed[at] = :undone
+  } else {
+    @passed.push(if @attempt == :untouched { :found } else { :made })
+  }
+
+  (@attempt, @problem) = (:untouched, none)
+}
+
+pub fn Change.turn_back(edit self) {
+  proved require not @is_committed()
+
+  (@is_unwinding, @attempt, @problem) = (true, :untouched, none)
+}
+
+// Whether someone other than the owner has to turn it back, and not begin its next step.
+pub fn Change.needs_its_owner(self) -> Bool {
+  not (@is_unwinding or @is_committed() or @is_settled()) and @attempt == :untouched
+}
+
+pub fn Change.note_start(edit self) { (@attempt, @problem) = (:started, none) }
+pub fn Change.note_success(edit self) { @attempt = :reported }
+pub fn Change.note_problem(edit self, take problem: Text) { @problem = problem }

@@ -1,0 +1,61 @@
+import ./samples { sample_plan }
+
+// A change that has made its first steps.
+fn after_steps(count: Int) -> Change {
+  var change = Change.new(1, sample_plan(), "/")
+  for _ in 0..count {
+    change.note_start()
+    change.move_on()
+  }
+
+  change
+}
+
+fn move_after_starting(at: Int, finding: Finding, has_failed: Bool) -> Move {
+  var change = after_steps(at)
+  change.note_start()
+  change.next_move(finding, has_failed)
+}
+
+// Step 2 is the irreversible one.
+test move_after_starting {
+  1, :not_in_place, true  => :turn_back
+  1, :in_place, true      => :move_on
+  2, :not_in_place, false => :turn_back
+  2, :unknown, false      => :phone
+  2, :in_place, false     => :move_on
+  3, :not_in_place, false => :run_command
+  3, :not_in_place, true  => :phone
+}
+
+test "a broken check stops a step from being begun" {
+  expect after_steps(2).next_move(:unknown, false) == :turn_back
+  expect after_steps(3).next_move(:unknown, false) == :phone
+}
+
+test "a command that said it worked is neither repeated nor given up on" {
+  var change = after_steps(each(0..4))
+  change.note_start()
+  change.note_success()
+  expect change.next_move(:not_in_place, false) == :phone
+}
+
+test "only its owner takes a change as far as the irreversible step" {
+  expect [0, 1, 2, 3, 4].filter(count => after_steps(count).needs_its_owner()) == [0, 1, 2]
+}
+
+test "unwinding skips a step that was in place already" {
+  var change = after_steps(1)
+  change.move_on()
+  change.turn_back()
+  expect change.step().name == "coach"
+  change.move_on()
+  expect change.is_settled() and change.passed == [:undone, :found]
+}
+
+test "a record that breaks the rules isn't read" {
+  saved = json.encode(after_steps(3))
+  expect json.decode_saved<Change>(saved) == after_steps(3)
+  expect json.decode_saved<Change>(saved.replace(`ing":false`, `ing":true`)) fails _
+  expect json.decode_saved<Change>(saved.replace(`"made"`, `"made","made"`)) fails _
+}

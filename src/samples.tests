@@ -1,0 +1,28 @@
+// Plans for the tests of every module.
+import ./plan { Arrangement, Id, Label, Plan, Step }
+
+// Each command is a verb and a booking, as in "undo tour/coach".
+pub fn sample_step(id: Id, name: Label, irreversible: Bool = false) -> Step {
+  Step {
+    name,
+    run: "run {id}/{name}",
+    check: "check {id}/{name}",
+    undo: if irreversible { none } else { "undo {id}/{name}" },
+    irreversible,
+    arrangement: Arrangement { kind: name, from: "old {name}", to: "{id} {name}" },
+    phone: "555 0100",
+    timeout_seconds: 60,
+  }
+}
+
+// Two steps that can be undone, then one that can't, and one more after that.
+pub fn sample_plan(id: Id = "tour", take musicians: List<Label> = ["Ana"]) -> Plan {
+  steps: List<Step> = [
+    sample_step(id, "coach"),
+    sample_step(id, "hotel"),
+    sample_step(id, "freight", irreversible: true),
+    sample_step(id, "meal"),
+  ]
+
+  Plan { id, musicians, steps }
+}
