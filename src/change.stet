@@ -1,7 +1,7 @@
 // How far a change has got, and the rules for where it goes next. This is the record that's saved,
 // and it holds all that a stranger needs to settle the change.
 import json { Json }
-import ./plan { Plan, Step }
+import ./plan { Label, Plan, Step, in_both }
 
 // What became of a step that the change got past. One that it `found` was in place already, so it
 // isn't this change's to undo.
@@ -70,6 +70,11 @@ pub fn Change.is_settled(self) -> Bool {
     == if @is_unwinding { not @passed.has(:made) } else { @passed.size == @plan.steps.size }
 
   @position() is none
+}
+
+// Those of these musicians whom it keeps out of other changes.
+pub fn Change.reserves(self, musicians: [Label]) -> List<Label> {
+  if @is_settled() { [] } else { in_both(@plan.musicians, musicians) }
 }
 
 pub fn Change.step(self) -> read Step {

@@ -76,6 +76,12 @@ fn can_be_unwound(steps: [Step]) -> Bool {
 
 // Those of `names` who are also among `others`.
 pub fn in_both(names: [Label], others: [Label]) -> List<Label> {
+  claim if result.is_empty() {
+    every name in names {
+      every other in others { name_key(name) != name_key(other) }
+    }
+  }
+
   keys = Set.of(others.map(other => name_key(other)))
   names.filter(name => keys.has(name_key(name)))
 }

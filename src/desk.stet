@@ -1,0 +1,111 @@
+// The desk is the folder that the assistants share:
+//
+//   changes/ID.json   a change's record. Until it's settled, that's the claim on its musicians.
+//   owners/ID         locked by whoever is working on the change
+//   lock              locked to list or save the records
+//
+// One record claims all of a group at once, so nobody holds some musicians while waiting for
+// others. The kernel frees a dead process's locks, so no process id or clock has to say who's
+// alive.
+import io
+import json
+import ./change { Change }
+import ./plan { Id, Plan, in_both }
+
+pub type Desk { folder: Path }
+
+pub data Damaged { id: Id, reason: Text }
+
+// The right to work on one change. It lasts until every copy of `lock` is closed.
+pub type Hold { pub readonly lock: io.File, record: Path }
+
+pub type Admission =
+  | admitted(Hold, Change)
+  | known(Change)          // Its id has been used before.
+  | blocked(List<Change>)  // These have claimed some of its musicians.
+
+// The folder has to exist, or a typing mistake would make a second desk, with nobody's claims in
+// it.
+pub fn Desk.open(folder: Path) -> Desk {
+  if not io.exists(folder) { fail io.error(folder, :missing) }
+  io.make_folders("{folder}/changes")
+  io.make_folders("{folder}/owners", durable: false)
+  Desk { folder }
+}
+
+// Every change, oldest first.
+pub fn Desk.changes(self) -> List<Change> {
+  _lock = @lock(shared: false)
+  @read_all()
+}
+
+// Claims the plan's musicians, if they're all free. Its commands will run in `work_folder`.
+pub fn Desk.admit(self, plan: Plan, work_folder: Str) -> Admission {
+  // No musician enters a second change while the first is unsettled.
+  claim before Hold.write(_, written) {
+    written.plan == plan and last Desk.read_all returned others and every other in others {
+      other.plan.id != plan.id
+        and (other.is_settled() or in_both(other.plan.musicians, plan.musicians).is_empty())
+    }
+  }
+
+  _lock = @lock(shared: false)
+  changes = @read_all()
+  if changes.first_where(other => other.plan.id == plan.id) is some(known) { return :known(known) }
+  blockers = changes.filter(other => not other.reserves(plan.musicians).is_empty())
+  if not blockers.is_empty() { return :blocked(blockers) }
+
+  // The hold comes first, so that a record never seems abandoned while its owner lives. The wait is
+  // for a run that died just here, and whose locks are still being freed.
+  hold = @hold(plan.id, wait: 5s)
+  change = Change.new((changes.last()?.number else 0) + 1, plan, work_folder)
+  hold.write(change)
+  :admitted(hold, change)
+}
+
+// Takes over a change, unless its owner or one of its commands is alive. The record is read after
+// that, since the last owner may have moved it on in the meantime.
+pub fn Desk.take_over(self, id: Id) -> (Hold, Change)? {
+  hold = @hold(id, wait: 0s) catch io.Error { reason: :busy, .. } { return none }
+  (hold, @read(id))
+}
+
+pub fn Desk.save(self, hold: Hold, change: Change) {
+  claim if succeeds { last Hold.write(_, written) returned _ and written == change }
+
+  // A save is a rename, and on some file systems a listing can miss a file that's being renamed.
+  _lock = @lock(shared: true)
+  hold.write(change)
+}
+
+fn Hold.write(self, change: Change) { io.save(@record, json.encode(change)) }
+
+// Locks are on files that follow the umask. Those of `io.lock` would keep other users out.
+fn Desk.lock(self, shared: Bool) -> io.File {
+  file = io.open_to_write("{@folder}/lock", durable: false)
+  file.lock(shared: shared)
+  file
+}
+
+fn Desk.hold(self, id: Id, wait: Duration) -> Hold {
+  lock = io.open_to_write("{@folder}/owners/{id}", durable: false)
+  lock.lock(wait)
+  Hold { lock, record: @record(id) }
+}
+
+fn Desk.record(self, id: Id) -> Path { "{@folder}/changes/{id}.json" }
+
+// A damaged record is never skipped, since it may be a claim on anyone.
+fn Desk.read(self, id: Id) -> Change {
+  saved = io.read(@record(id))
+  change = json.decode_saved<Change>(saved) catch e { fail Damaged { id, reason: "{e}" } }
+  if change.plan.id != id { fail Damaged { id, reason: "it holds another change" } }
+  change
+}
+
+fn Desk.read_all(self) -> List<Change> {
+  ids = io.list_names("{@folder}/changes").filter_map(name => Id.of(try name.strip_suffix(".json")))
+  var changes = ids.map(id => @read(id))
+  changes.sort_by(change => change.number)
+  changes
+}
