@@ -2,6 +2,7 @@
 //
 //   changes/ID.json   a change's record. Until it's settled, that's the claim on its musicians.
 //   owners/ID         locked by whoever is working on the change
+//   logs/ID.log       what its commands printed
 //   lock              locked to list or save the records
 //
 // One record claims all of a group at once, so nobody holds some musicians while waiting for
@@ -17,7 +18,7 @@ pub type Desk { folder: Path }
 pub data Damaged { id: Id, reason: Text }
 
 // The right to work on one change. It lasts until every copy of `lock` is closed.
-pub type Hold { pub readonly lock: io.File, record: Path }
+pub type Hold { pub readonly lock: io.File, pub readonly log: Path, record: Path }
 
 pub type Admission =
   | admitted(Hold, Change)
@@ -30,6 +31,7 @@ pub fn Desk.open(folder: Path) -> Desk {
   if not io.exists(folder) { fail io.error(folder, :missing) }
   io.make_folders("{folder}/changes")
   io.make_folders("{folder}/owners", durable: false)
+  io.make_folders("{folder}/logs", durable: false)
   Desk { folder }
 }
 
@@ -90,7 +92,7 @@ fn Desk.lock(self, shared: Bool) -> io.File {
 fn Desk.hold(self, id: Id, wait: Duration) -> Hold {
   lock = io.open_to_write("{@folder}/owners/{id}", durable: false)
   lock.lock(wait)
-  Hold { lock, record: @record(id) }
+  Hold { lock, log: "{@folder}/logs/{id}.log", record: @record(id) }
 }
 
 fn Desk.record(self, id: Id) -> Path { "{@folder}/changes/{id}.json" }

@@ -1,0 +1,98 @@
+// Runs the commands that a change supplies for its current step.
+import exec
+import io
+import system
+import tasks
+import ./change { Change, Finding }
+import ./desk { Hold }
+
+// How a command ended. One that `broke` couldn't be started, or may only have run for an instant.
+pub type Ending = exited(Int) | killed(Int) | timed_out | broke(Text)
+
+// A command may still be running, so it's too soon to check its step.
+pub data Unstoppable { line: Text }
+
+// A script that crashes usually exits with 1, so that mustn't mean "not in place".
+pub table finding_of(ending: Ending) -> Finding {
+  :exited(0) => :in_place
+  :exited(3) => :not_in_place
+  else       => :unknown
+}
+
+pub fn Ending.describe(self) -> Text {
+  match self {
+    :exited(code) => "exited with {code}"
+    :killed(signal) => "was killed by signal {signal}"
+    :timed_out => "timed out"
+    :broke(reason) => "couldn't be started ({reason})"
+  }
+}
+
+pub fn check_step(hold: Hold, change: Change) -> Ending {
+  execute(hold, change, "check", change.step().check)
+}
+
+pub fn run_step(hold: Hold, change: Change) -> Ending {
+  execute(hold, change, "run", change.step().run)
+}
+
+pub fn undo_step(hold: Hold, change: Change) -> Ending {
+  line = change.step().undo else panic("a plan has an undo for each step that may be undone")
+  execute(hold, change, "undo", line)
+}
+
+const time_to_clean_up = 2s
+const lock_descriptor = 50  // Scripts use the low numbers for their own files.
+
+fn execute(hold: Hold, change: Change, verb: Str, line: Str) -> Ending {
+  step = change.step()
+  add_to_log(hold, "--- {Clock.now()} {verb} {step.name}\n")
+  lock = match Exec.from_file(hold.lock.handle, 0) {
+    :ok(descriptor) => descriptor
+    :failed(reason) => fail hold.lock.error(reason)
+  }
+
+  // In a tree, all that the command starts dies with it, or with this program. They share the
+  // owner's lock, so nobody can take over and check the step while one of them could still book it.
+  options = exec.Start {
+    group: :tree(0s),
+    extra_fds: [lock.id()],
+    first_extra_fd: lock_descriptor,
+    output: :file(hold.log, :append),
+    error: :same_as_output,
+    folder: system.any_path(change.folder),
+    env: [
+      exec.Variable { name: "REBOOK_CHANGE", value: change.plan.id },
+      exec.Variable { name: "REBOOK_STEP", value: step.name },
+      exec.Variable { name: "REBOOK_MUSICIANS", value: change.plan.musicians_of(step).join("\n") },
+    ],
+  }
+
+  child = match exec.start(exec.any_program("/bin/sh", ["-c", line]), options) {
+    :started(started) => started
+    :not_runnable => return :broke("the shell can't be run")
+    :failed(:not_folder) => return :broke("its folder is missing")
+    :failed(reason) => return :broke("{reason}")
+  }
+
+  limit = if step.timeout_seconds is some(seconds) {
+    Duration.from_seconds(seconds)
+  } else {
+    forever
+  }
+
+  match tasks.limit_waits(limit, () => exec.wait_for_end(child)) {
+    :exited(code) => :exited(code)
+    :killed(signal) => :killed(signal)
+    :timed_out | :gone => {
+      if exec.stop(child, :term, time_to_clean_up) is :timed_out { fail Unstoppable { line } }
+      :timed_out
+    }
+  }
+}
+
+// The log is only for people to read, so it isn't synced.
+fn add_to_log(hold: Hold, text: Str) {
+  var log = io.open_appender(hold.log)
+  log.add(text)
+}
