@@ -19,9 +19,9 @@ pub type Move = move_on | run_command | turn_back | phone
 pub type Change {
   pub readonly number: Int,  // Changes are numbered in the order that they claimed their musicians.
   pub readonly plan: Plan,
-  pub readonly folder: Text,  // Where its commands run.
   pub readonly passed: List<Fate> = [],
   pub readonly is_unwinding: Bool = false,
+  pub readonly setback: Text = "",  // Why it's unwinding.
   pub readonly attempt: Attempt = :untouched,
   pub readonly problem: Text? = none,  // Why the current step needs a phone call.
 }
@@ -49,9 +49,7 @@ pub type Change {
 
 pub Change is Json { is_saved = true }
 
-pub fn Change.new(number: Int, take plan: Plan, take folder: Text) -> Change {
-  Change { number, plan, folder }
-}
+pub fn Change.new(number: Int, take plan: Plan) -> Change { Change { number, plan } }
 
 // Whether it's past an irreversible step.
 pub fn Change.is_committed(self) -> Bool {
@@ -119,10 +117,11 @@ pub fn Change.move_on(edit self) {
   (@attempt, @problem) = (:untouched, none)
 }
 
-pub fn Change.turn_back(edit self) {
+pub fn Change.turn_back(edit self, take setback: Text) {
   proved require not @is_committed()
 
-  (@is_unwinding, @attempt, @problem) = (true, :untouched, none)
+  (@is_unwinding, @setback) = (true, setback)
+  (@attempt, @problem) = (:untouched, none)
 }
 
 // Whether someone other than the owner has to turn it back, and not begin its next step.
@@ -133,3 +132,12 @@ pub fn Change.needs_its_owner(self) -> Bool {
 pub fn Change.note_start(edit self) { (@attempt, @problem) = (:started, none) }
 pub fn Change.note_success(edit self) { @attempt = :reported }
 pub fn Change.note_problem(edit self, take problem: Text) { @problem = problem }
+
+pub fn Change.status(self) -> Text {
+  if @is_settled() {
+    return if @is_unwinding { "undone ({@setback})" } else { "finished" }
+  }
+
+  if @problem is some(problem) { return "needs a phone call ({@step().name}: {problem})" }
+  "unsettled ({if @is_unwinding { "undoing" } else { "at" }} {@step().name})"
+}

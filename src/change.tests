@@ -2,7 +2,7 @@ import ./samples { sample_plan }
 
 // A change that has made its first steps.
 fn after_steps(count: Int) -> Change {
-  var change = Change.new(1, sample_plan(), "/")
+  var change = Change.new(1, sample_plan())
   for _ in 0..count {
     change.note_start()
     change.move_on()
@@ -47,7 +47,7 @@ test "only its owner takes a change as far as the irreversible step" {
 test "unwinding skips a step that was in place already" {
   var change = after_steps(1)
   change.move_on()
-  change.turn_back()
+  change.turn_back("a test")
   expect change.step().name == "coach"
   change.move_on()
   expect change.is_settled() and change.passed == [:undone, :found]

@@ -18,7 +18,12 @@ pub type Desk { folder: Path }
 pub data Damaged { id: Id, reason: Text }
 
 // The right to work on one change. It lasts until every copy of `lock` is closed.
-pub type Hold { pub readonly lock: io.File, pub readonly log: Path, record: Path }
+pub type Hold {
+  pub readonly lock: io.File,
+  pub readonly folder: Path,
+  pub readonly log: Path,
+  record: Path,
+}
 
 pub type Admission =
   | admitted(Hold, Change)
@@ -41,8 +46,8 @@ pub fn Desk.changes(self) -> List<Change> {
   @read_all()
 }
 
-// Claims the plan's musicians, if they're all free. Its commands will run in `work_folder`.
-pub fn Desk.admit(self, plan: Plan, work_folder: Str) -> Admission {
+// Claims the plan's musicians, if they're all free.
+pub fn Desk.admit(self, plan: Plan) -> Admission {
   // No musician enters a second change while the first is unsettled.
   claim before Hold.write(_, written) {
     written.plan == plan and last Desk.read_all returned others and every other in others {
@@ -60,7 +65,7 @@ pub fn Desk.admit(self, plan: Plan, work_folder: Str) -> Admission {
   // The hold comes first, so that a record never seems abandoned while its owner lives. The wait is
   // for a run that died just here, and whose locks are still being freed.
   hold = @hold(plan.id, wait: 5s)
-  change = Change.new((changes.last()?.number else 0) + 1, plan, work_folder)
+  change = Change.new((changes.last()?.number else 0) + 1, plan)
   hold.write(change)
   :admitted(hold, change)
 }
@@ -92,7 +97,7 @@ fn Desk.lock(self, shared: Bool) -> io.File {
 fn Desk.hold(self, id: Id, wait: Duration) -> Hold {
   lock = io.open_to_write("{@folder}/owners/{id}", durable: false)
   lock.lock(wait)
-  Hold { lock, log: "{@folder}/logs/{id}.log", record: @record(id) }
+  Hold { lock, folder: @folder, log: "{@folder}/logs/{id}.log", record: @record(id) }
 }
 
 fn Desk.record(self, id: Id) -> Path { "{@folder}/changes/{id}.json" }

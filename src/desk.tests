@@ -14,27 +14,27 @@ test "a desk isn't made by naming it" {
 
 test "a claim outlives its owner, and ends when the change is settled" {
   desk = new_desk()
-  expect desk.admit(sample_plan("z", ["Ana", "Ben"]), "/") is :admitted(_, _)
-  expect desk.admit(sample_plan("b", ["Cy", "BEN"]), "/") is :blocked([first]) and first.number == 1
-  expect desk.admit(sample_plan("c", ["Cy"]), "/") is :admitted(_, _)
+  expect desk.admit(sample_plan("z", ["Ana", "Ben"])) is :admitted(_, _)
+  expect desk.admit(sample_plan("b", ["Cy", "BEN"])) is :blocked([first]) and first.number == 1
+  expect desk.admit(sample_plan("c", ["Cy"])) is :admitted(_, _)
 
   (hold, found) = desk.take_over("z") else panic("its owner is gone")
   var change = copy found
-  change.turn_back()
+  change.turn_back("a test")
   desk.save(hold, change)
-  expect desk.admit(sample_plan("b", ["BEN"]), "/") is :admitted(_, _)
-  expect desk.admit(sample_plan("z", ["Di"]), "/") is :known(_)
+  expect desk.admit(sample_plan("b", ["BEN"])) is :admitted(_, _)
+  expect desk.admit(sample_plan("z", ["Di"])) is :known(_)
   expect desk.changes().map(each => each.plan.id) == ["z", "c", "b"]
 }
 
 test "a living owner's change can't be taken over" {
   desk = new_desk()
-  _admission = desk.admit(sample_plan(), "/")
+  _admission = desk.admit(sample_plan())
   expect desk.take_over("tour") is none
 }
 
 test "a damaged record keeps everyone out" {
   desk = new_desk()
-  io.save("desk/changes/old.json", each("", json.encode(Change.new(1, sample_plan("x"), "/"))))
-  expect desk.admit(sample_plan(), "/") fails Damaged { id: "old", .. }
+  io.save("desk/changes/old.json", each("", json.encode(Change.new(1, sample_plan("x")))))
+  expect desk.admit(sample_plan()) fails Damaged { id: "old", .. }
 }

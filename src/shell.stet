@@ -1,7 +1,7 @@
-// Runs the commands that a change supplies for its current step.
+// Runs the commands that a change supplies for its current step. They run in the desk, which is the
+// one folder that whoever takes over is sure to have.
 import exec
 import io
-import system
 import tasks
 import ./change { Change, Finding }
 import ./desk { Hold }
@@ -60,7 +60,7 @@ fn execute(hold: Hold, change: Change, verb: Str, line: Str) -> Ending {
     first_extra_fd: lock_descriptor,
     output: :file(hold.log, :append),
     error: :same_as_output,
-    folder: system.any_path(change.folder),
+    folder: hold.folder,
     env: [
       exec.Variable { name: "REBOOK_CHANGE", value: change.plan.id },
       exec.Variable { name: "REBOOK_STEP", value: step.name },

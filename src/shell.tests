@@ -10,7 +10,7 @@ with Exec, Scripts = FakeExec.new(), Net = FakeStreams.new()
 fn run_with(script: Script) -> Ending {
   Exec.register("/bin/sh", script)
   io.make_folders("desk")
-  admission = Desk.open("desk").admit(sample_plan("tour", ["Ana", "Ben"]), "/here")
+  admission = Desk.open("desk").admit(sample_plan("tour", ["Ana", "Ben"]))
   :admitted(hold, change) = admission else panic("the desk is empty")
   run_step(hold, change)
 }

@@ -1,0 +1,49 @@
+// Fake suppliers, which the commands of the sample plans reach through a fake shell.
+import tasks
+
+// A command that `acts_and_fails` or `acts_and_hangs` does its work first. One that `lies` does
+// nothing, and exits with 0.
+pub type Trouble = refuses | lies | hangs | acts_and_fails | acts_and_hangs
+
+pub port Suppliers {
+  perform(line: Str) -> (u8, Trouble?)
+}
+
+pub shared type FakeSuppliers {
+  pub booked: List<Text> = [],
+  pub history: List<Text> = [],  // Each run and undo that took effect.
+  pub troubles: Map<Text, Trouble> = Map(),
+}
+
+pub FakeSuppliers is Suppliers {
+  fn perform(edit self, line: Str) -> (u8, Trouble?) {
+    trouble: Trouble? = @troubles.get(line)
+    if trouble is some(:refuses | :lies | :hangs) { return (0, trouble) }
+    (verb, some(booking)) = line.cut(' ') else panic("not a sample command")
+    if verb == "check" {
+      return (if @booked.has(booking) { 0 } else { 3 }, trouble)
+    }
+
+    if verb == "run" {
+      expect not @history.has(line)  // Nothing is booked twice.
+      @booked.push(booking)
+    } else {
+      // Nothing is undone once the freight has left, nor twice, nor out of order.
+      id = booking.cut('/').0
+      expect not @booked.has("{id}/freight")
+      expect @booked.last_where(other => other.starts_with("{id}/")) == booking
+      @booked.retain(other => other != booking)
+    }
+
+    @history.push(line)
+    (0, trouble)
+  }
+}
+
+// Stands in for `/bin/sh -c LINE`.
+pub fn fake_shell() -> u8 {
+  [_, line] = Env.args() else panic("expected -c and a line")
+  (code, trouble) = Suppliers.perform(line)
+  if trouble is some(:hangs | :acts_and_hangs) { _ = tasks.sleep(24h) }
+  if trouble is some(:refuses | :acts_and_fails) { 1 } else { code }
+}

@@ -1,0 +1,125 @@
+// Takes one change as far as it will go, for its owner or for whoever has taken it over.
+import ./change { Change, Finding }
+import ./desk { Desk, Hold }
+import ./shell { Ending }
+
+pub type Role = owner | successor
+
+// Returns when the change is settled or needs a phone call.
+pub fn work_on(desk: Desk, hold: Hold, edit change: Change, role: Role) {
+  claim if succeeds { change.is_settled() or change.problem is not none }
+
+  var failure: Ending? = none
+  while not change.is_settled() {
+    if role == :successor and change.needs_its_owner() {
+      turn_back(edit change, "its owner left it before the point of no return")
+      desk.save(hold, change)
+      continue
+    }
+
+    failure = take_turn(desk, hold, edit change, failure)
+    if change.problem is not none { return }
+  }
+}
+
+// Checks the current step, and acts on the answer. If it ran a command that failed, it returns how,
+// which the next turn gets as `failure`.
+fn take_turn(desk: Desk, hold: Hold, edit change: Change, failure: Ending?) -> Ending? {
+  // Each command follows a check of its own, of the same step, which found that it's needed.
+  claim shell.run_step.calls.size + shell.undo_step.calls.size <= 1
+  claim before shell.run_step(_, now) {
+    last shell.check_step(_, checked) returned :exited(3) and is_same_step(checked, now)
+  }
+
+  claim before shell.undo_step(_, now) {
+    last shell.check_step(_, checked) returned :exited(0) and is_same_step(checked, now)
+  }
+
+  // It's on record before it starts.
+  claim before shell.run_step(_, now) {
+    now.attempt == :started and last Desk.save(_, _, saved) returned _ and saved == now
+  }
+
+  claim before shell.undo_step(_, now) {
+    now.attempt == :started and last Desk.save(_, _, saved) returned _ and saved == now
+  }
+
+  // Nothing is booked on the way back. Nothing is undone past an irreversible step, and what's
+  // undone is the last step still standing of those that this change made.
+  claim before shell.run_step(_, now) { not now.is_unwinding }
+  claim before shell.undo_step(_, now) {
+    not now.is_committed()
+      and now.position() is some(at)
+      and at < now.passed.size
+      and now.passed[at] == :made
+      and every later in (at + 1)..now.passed.size { now.passed[later] != :made }
+  }
+
+  checked = shell.check_step(hold, change)
+  finding = shell.finding_of(checked)
+  match change.next_move(finding, has_failed: failure is not none) {
+    :run_command => return run_command(desk, hold, edit change)
+    :move_on => {
+      Console.print("{change.plan.id}: {change.step().name}: {achievement(change)}")
+      change.move_on()
+    }
+    :turn_back => {
+      setback = "{change.step().name}: {explain(change, checked, failure)}"
+      turn_back(edit change, setback)
+    }
+    :phone => change.note_problem(explain(change, checked, failure))
+  }
+
+  desk.save(hold, change)
+  none
+}
+
+spec fn is_same_step(a: Change, b: Change) -> Bool {
+  a.plan == b.plan and a.position() == b.position()
+}
+
+fn run_command(desk: Desk, hold: Hold, edit change: Change) -> Ending? {
+  change.note_start()
+  desk.save(hold, change)
+  ending = if change.is_unwinding {
+    shell.undo_step(hold, change)
+  } else {
+    shell.run_step(hold, change)
+  }
+
+  if ending != :exited(0) { return ending }
+
+  change.note_success()
+  desk.save(hold, change)
+  none
+}
+
+fn turn_back(edit change: Change, setback: Str) {
+  proved require not change.is_committed()
+
+  Console.print("{change.plan.id}: turning back: {setback}")
+  change.turn_back(setback)
+}
+
+fn achievement(change: Change) -> Text {
+  if change.is_unwinding { return "undone" }
+  if change.attempt == :untouched { "already in place" } else { "done" }
+}
+
+// Why the current step can't be got past.
+fn explain(change: Change, checked: Ending, failure: Ending?) -> Text {
+  if shell.finding_of(checked) == :unknown {
+    return "its check {checked.describe()}, and didn't answer 0 or 3"
+  }
+
+  command = if change.is_unwinding { "its undo command" } else { "its command" }
+  if change.attempt == :reported {
+    return "{command} said that it worked, but its check disagrees"
+  }
+
+  if failure is some(ending) {
+    "{command} {ending.describe()}"
+  } else {
+    "{command} was interrupted"
+  }
+}
