@@ -103,7 +103,7 @@ fn Desk.hold(self, id: Id, wait: Duration) -> Hold {
 fn Desk.record(self, id: Id) -> Path { "{@folder}/changes/{id}.json" }
 
 // A damaged record is never skipped, since it may be a claim on anyone.
-fn Desk.read(self, id: Id) -> Change {
+pub fn Desk.read(self, id: Id) -> Change {
   saved = io.read(@record(id))
   change = json.decode_saved<Change>(saved) catch e { fail Damaged { id, reason: "{e}" } }
   if change.plan.id != id { fail Damaged { id, reason: "it holds another change" } }

@@ -4,7 +4,8 @@ import io
 import system
 import ./change { Change }
 import ./desk { Damaged, Desk }
-import ./plan { Plan }
+import ./plan { Id, Plan }
+import ./recovery
 import ./shell
 import ./worker
 
@@ -18,7 +19,12 @@ data Options {
 }
 
 type Action =
-  | run(file: cli.File)  // claim a change's musicians, and carry it out
+  | run(file: cli.File, Run)  // claim a change's musicians, and carry it out
+  | settle(change: Id?)       // finish or undo the changes that have no owner, or just this one
+
+data Run {
+  wait: Duration?,  // give up if others still have its musicians after this long, such as 5m
+}
 
 Options is cli.Cli { desk as "--desk FOLDER", command as "COMMAND" }
 
@@ -39,20 +45,48 @@ fn read_plan(file: cli.File) -> Plan {
   plan.parse(source) catch e { fail Refusal { message: "{file.text()}: {e}" } }
 }
 
-fn run_change(desk: Desk, file: cli.File) -> Outcome {
-  wanted = read_plan(file)
-  match desk.admit(wanted) {
-    :admitted(hold, admitted) => {
-      var mine = copy admitted
-      worker.work_on(desk, hold, edit mine, :owner)
-      conclude(mine)
-    }
-    :known(_) => fail Refusal { message: "the id {wanted.id} belongs to another change" }
-    :blocked(_) => {
-      Console.print("{wanted.id}: not started")
-      :reserved
+fn find_change(desk: Desk, id: Id) -> Change {
+  desk.read(id) catch io.Error { reason: :missing, .. } {
+    fail Refusal { message: "there's no change called {id}" }
+  }
+}
+
+fn run_change(desk: Desk, wanted: Plan, wait: Duration) -> Outcome {
+  began = Clock.monotonic()
+  loop {
+    time_left = wait - (Clock.monotonic() - began)
+    match desk.admit(wanted) {
+      :admitted(hold, admitted) => {
+        var mine = copy admitted
+        worker.work_on(desk, hold, edit mine, :owner)
+        return conclude(mine)
+      }
+      :known(earlier) if earlier.plan == wanted =>
+        return conclude(recovery.settle(desk, [earlier], time_left)[0])
+      :known(_) => fail Refusal { message: "the id {wanted.id} belongs to another change" }
+      :blocked(blockers) => if not make_way(desk, wanted, blockers, time_left) {
+        Console.print("{wanted.id}: not started, since its musicians are still reserved")
+        return :reserved
+      }
     }
   }
+}
+
+// Returns whether all of the changes in its way are now settled.
+fn make_way(desk: Desk, wanted: Plan, blockers: [Change], wait: Duration) -> Bool {
+  for blocker in blockers {
+    names = blocker.reserves(wanted.musicians).join(", ")
+    Console.print("{wanted.id}: waiting for {blocker.plan.id}, which has reserved {names}")
+  }
+
+  settle_changes(desk, blockers, wait) == :ok
+}
+
+fn settle_changes(desk: Desk, changes: [Change], wait: Duration = 0s) -> Outcome {
+  latest = recovery.settle(desk, changes, wait)
+  for each in latest { Console.print("{each.plan.id}: {each.status()}") }
+  if latest.any(each => each.problem is not none) { return :needs_call }
+  if latest.all(each => each.is_settled()) { :ok } else { :reserved }
 }
 
 fn conclude(mine: Change) -> Outcome {
@@ -65,7 +99,9 @@ fn conclude(mine: Change) -> Outcome {
 fn perform(options: Options) -> Outcome {
   desk = Desk.open(options.desk.path())
   match options.command {
-    :run(file) => run_change(desk, file)
+    :run(file, run) => run_change(desk, read_plan(file), run.wait else forever)
+    :settle(some(id)) => settle_changes(desk, [find_change(desk, id)])
+    :settle(none) => settle_changes(desk, desk.changes().filter(each => not each.is_settled()))
   }
 }
 

@@ -1,9 +1,9 @@
 // These tests run the real main on a simulated machine. The fake suppliers fail any test in which
 // something is booked twice, or undone wrongly.
 import json
-import server/scenarios { CommandResult, run_command, write_file }
+import server/scenarios { CommandResult, HostProcess, run_command, start_command, wait, write_file }
 import ./samples { sample_plan }
-import ./suppliers { FakeSuppliers, Suppliers, fake_shell }
+import ./suppliers { FakeSuppliers, Suppliers, Trouble, fake_shell }
 
 with scenarios, Suppliers = FakeSuppliers {}
 
@@ -100,5 +100,82 @@ test "a bad request does nothing" {
     expect rebook("run x").exit_code == 2
     expect run_command("--desk dsek run tour").exit_code == 5
     expect Suppliers.history.is_empty()
+  })
+}
+
+// Starts the tour, and returns while this command of it is hanging.
+fn start_tour_until(line: Str, trouble: Trouble) -> HostProcess {
+  Suppliers.troubles[line] = trouble
+  owner = start_command("--desk desk run tour")
+  wait(10s)
+  _ = Suppliers.troubles.swap_remove(line)
+  owner
+}
+
+test "whoever meets a dead owner's claim first undoes that change" {
+  with_desk(() => {
+    (line, trouble) = each(
+      ("run tour/hotel", Trouble.acts_and_hangs),
+      ("check tour/freight", Trouble.hangs),
+      ("run tour/freight", Trouble.hangs),
+    )
+    start_tour_until(line, trouble).signal(:kill)
+    expect rebook("run gala").exit_code == 0
+    expect Suppliers.history == there_and_back + all_runs("gala")
+  })
+}
+
+test "whoever meets a dead owner's claim first finishes that change, if its freight has left" {
+  with_desk(() => {
+    (line, trouble) = each(
+      ("run tour/freight", Trouble.acts_and_hangs),
+      ("run tour/meal", Trouble.hangs),
+      ("run tour/meal", Trouble.acts_and_hangs),
+    )
+    start_tour_until(line, trouble).signal(:kill)
+    expect rebook("run gala").exit_code == 0
+    expect Suppliers.history == all_runs("tour") + all_runs("gala")
+  })
+}
+
+test "an interrupted undo is taken up where it stopped" {
+  with_desk(() => {
+    Suppliers.troubles["run tour/freight"] = :refuses
+    start_tour_until("undo tour/hotel", each(:hangs, :acts_and_hangs)).signal(:kill)
+    expect rebook("settle").exit_code == 0
+    expect Suppliers.history == there_and_back
+  })
+}
+
+test "a living owner is left alone, and is waited for" {
+  with_desk(() => {
+    owner = start_tour_until("run tour/hotel", :acts_and_hangs)
+    expect rebook("settle")
+      == CommandResult { exit_code: 4, stdout: "tour: unsettled (at hotel)\n" }
+    expect rebook("run gala --wait 5s").exit_code == 4
+    expect rebook("run solo --wait 0s").exit_code == 0
+    expect rebook("run gala").exit_code == 0
+    expect owner.exit_code() == 0 and Suppliers.history.last_items(4) == all_runs("gala")
+  })
+}
+
+test "a stuck change is tried again, and frees its musicians once the supplier is back" {
+  with_desk(() => {
+    Suppliers.troubles["run tour/freight"] = :refuses
+    Suppliers.troubles["undo tour/hotel"] = :refuses
+    expect rebook("run tour").exit_code == 3 and rebook("settle tour").exit_code == 3
+    Suppliers.troubles = Map()
+    expect rebook("settle tour").exit_code == 0 and rebook("settle other").exit_code == 2
+    expect Suppliers.history == there_and_back
+  })
+}
+
+test "running a change again only says how it ended" {
+  with_desk(() => {
+    expect rebook("run tour").exit_code == 0
+    Suppliers.booked = []
+    expect rebook("run tour") == CommandResult { stdout: "tour: finished\n" }
+    write_file("tour", json.encode(sample_plan("tour", ["Ed"])))
+    expect rebook("run tour").exit_code == 2
   })
 }

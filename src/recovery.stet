@@ -1,0 +1,35 @@
+// Settles other people's changes, as their owners die or let go.
+import tasks
+import ./change { Change }
+import ./desk { Desk }
+import ./worker
+
+// A dead owner's lock lasts until its commands have been killed, which takes a moment.
+pub const shortest_wait = 500ms
+
+const poll_interval = 25ms
+
+// Works once on each of these changes whose owner is gone within `wait`, and returns them all as
+// they then stand. It watches them together, so that a slow owner doesn't hide a dead one.
+pub fn settle(desk: Desk, changes: [Change], wait: Duration = 0s) -> List<Change> {
+  began = Clock.monotonic()
+  var owned = changes.filter(each => not each.is_settled())
+  loop {
+    owned = owned.filter(each => not try_to_settle(desk, each))
+    if owned.is_empty() or Clock.monotonic() - began >= max(wait, shortest_wait) { break }
+    if tasks.sleep(poll_interval) is not :woke { break }
+  }
+
+  changes.map(each => desk.read(each.plan.id))
+}
+
+// Returns false if somebody is still working on it.
+fn try_to_settle(desk: Desk, seen: Change) -> Bool {
+  (hold, found) = desk.take_over(seen.plan.id) else return false
+  if found.is_settled() { return true }
+
+  Console.print("{found.plan.id}: taking over at {found.step().name}")
+  var change = copy found
+  worker.work_on(desk, hold, edit change, :successor)
+  true
+}
