@@ -1,8 +1,11 @@
 // These tests run the real main on a simulated machine. The fake suppliers fail any test in which
 // something is booked twice, or undone wrongly.
 import json
-import server/scenarios { CommandResult, HostProcess, run_command, start_command, wait, write_file }
-import ./samples { sample_plan }
+import tasks
+import server/scenarios {
+  CommandResult, HostProcess, read_file, run_command, start_command, wait, write_file,
+}
+import ./samples { sample_plan, sample_step }
 import ./suppliers { FakeSuppliers, Suppliers, Trouble, fake_shell }
 
 with scenarios, Suppliers = FakeSuppliers {}
@@ -177,5 +180,91 @@ test "running a change again only says how it ended" {
     expect rebook("run tour") == CommandResult { stdout: "tour: finished\n" }
     write_file("tour", json.encode(sample_plan("tour", ["Ed"])))
     expect rebook("run tour").exit_code == 2
+  })
+}
+
+// Each change is wholly made or wholly gone, as it says, and those that share Ben didn't overlap.
+fn expect_all_settled(ids: [Text]) {
+  expect rebook("settle").exit_code == 0
+  for id in ids {
+    bookings = Suppliers.booked.count(booking => booking.starts_with(id))
+    if read_file("desk/changes/{id}.json") is none {
+      expect bookings == 0
+    } else {
+      expect (rebook("run {id}").exit_code, bookings) is (0, 4) | (1, 0)
+    }
+  }
+
+  var turns =
+    Suppliers.history.filter(line => not line.contains("solo")).map(line => line.contains("tour"))
+  turns.dedup()
+  expect turns.size <= 2
+}
+
+test "whatever happens to an owner, its change can be settled" (is_freight_refused: Bool) {
+  with_desk(() => {
+    if is_freight_refused { Suppliers.troubles["run tour/freight"] = :refuses }
+    ran = simulate(() => rebook("run tour"))
+    expect rebook("run gala").exit_code == 0
+    expect_all_settled(["tour", "gala"])
+    if ran.exit_code is 0 | 1 {
+      expect Suppliers.booked.has("tour/meal") == (ran.exit_code == 0)
+    }
+  })
+}
+
+test "whatever happens to a successor, the change can still be settled" (has_freight_left: Bool) {
+  with_desk(() => {
+    start_tour_until("run tour/freight", if has_freight_left { :acts_and_hangs } else { :hangs })
+      .signal(:kill)
+    _ = simulate(() => rebook("run gala"))
+    expect_all_settled(["tour", "gala"])
+    expect Suppliers.booked.has("tour/coach") == has_freight_left
+  })
+}
+
+test "assistants who run changes at once take turns with a musician" {
+  with_desk(() => {
+    ids: List<Text> = ["tour", "gala", "solo", "tour"]
+    codes = simulate(only: [], () => tasks.map(ids, id => rebook("run {id}").exit_code))
+    expect codes == [0, 0, 0, 0]
+    expect_all_settled(ids)
+  })
+}
+
+test "assistants who meet the same dead owner settle its change once" {
+  with_desk(() => {
+    start_tour_until("run tour/hotel", :acts_and_hangs).signal(:kill)
+    commands: List<Text> = ["run gala", "run tour", "run gala"]
+    codes = simulate(only: [], () => tasks.map(commands, command => rebook(command).exit_code))
+    expect codes == [0, 1, 0] and Suppliers.history == there_and_back + all_runs("gala")
+  })
+}
+
+data DrawnStep { is_irreversible: Bool, is_fatal: Bool }
+type DrawnSteps = List<DrawnStep> where 1 <= it.size <= 5
+
+// The owner dies in the first fatal step, or else in the last.
+test "a change of any shape ends as the spec says, wherever its owner dies" (
+  drawn: DrawnSteps,
+  took_effect: Bool,
+) {
+  dies_at = drawn.find_where(step => step.is_fatal) else (drawn.size - 1)
+  made = if took_effect { dies_at + 1 } else { dies_at }
+  var expected = List<Text>()
+  if made == drawn.size or drawn[..made].any(step => step.is_irreversible) {
+    for at in 0..drawn.size { expected.push("run tour/{at}") }
+  } else {
+    for at in 0..made { expected.push("run tour/{at}") }
+    for at in reverse 0..made { expected.push("undo tour/{at}") }
+  }
+
+  with_desk(() => {
+    steps = List.filled_by(drawn.size, at => sample_step("tour", "{at}", drawn[at].is_irreversible))
+    write_file("tour", json.encode(Plan { id: "tour", musicians: ["Ana"], steps }))
+    start_tour_until("run tour/{dies_at}", if took_effect { :acts_and_hangs } else { :hangs })
+      .signal(:kill)
+    expect rebook("settle").exit_code == 0
+    expect Suppliers.history == expected
   })
 }
