@@ -26,6 +26,7 @@ pub type Change {
   pub readonly problem: Text? = none,  // Why the current step needs a phone call.
 }
   claim @passed.size <= @plan.steps.size
+  claim @problem is none or not @is_settled()
 
   // A change that's past an irreversible step isn't being undone, and none of it ever was.
   claim if @is_unwinding {
@@ -131,7 +132,25 @@ pub fn Change.needs_its_owner(self) -> Bool {
 
 pub fn Change.note_start(edit self) { (@attempt, @problem) = (:started, none) }
 pub fn Change.note_success(edit self) { @attempt = :reported }
-pub fn Change.note_problem(edit self, take problem: Text) { @problem = problem }
+
+pub fn Change.note_problem(edit self, take problem: Text) {
+  require not @is_settled()
+
+  @problem = problem
+}
+
+// A person's word on the current step stands in for its check. It never runs a command by itself.
+pub fn Change.accept_word(edit self, is_in_place: Bool) {
+  if is_in_place != @is_unwinding {
+    @move_on()
+  } else if not @is_unwinding and not @is_committed() {
+    @turn_back("{@step().name}: a phone call found that it isn't in place")
+  } else {
+    // The command was wrong if it said that it worked, so it may be tried again after a check.
+    if @attempt == :reported { @attempt = :started }
+    @problem = none
+  }
+}
 
 pub fn Change.status(self) -> Text {
   if @is_settled() {

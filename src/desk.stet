@@ -85,6 +85,12 @@ pub fn Desk.save(self, hold: Hold, change: Change) {
   hold.write(change)
 }
 
+// The log is only for people to read, so it isn't synced.
+pub fn Hold.add_to_log(self, event: Str) {
+  var log = io.open_appender(@log)
+  log.add("--- {Clock.now()} {event}\n")
+}
+
 fn Hold.write(self, change: Change) { io.save(@record, json.encode(change)) }
 
 // Locks are on files that follow the umask. Those of `io.lock` would keep other users out.

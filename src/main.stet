@@ -20,7 +20,10 @@ data Options {
 
 type Action =
   | run(file: cli.File, Run)  // claim a change's musicians, and carry it out
-  | settle(change: Id?)       // finish or undo the changes that have no owner, or just this one
+  | settle(change: Id?)  // finish or undo the changes that have no owner, or just this one
+  | confirm(change: Id, step: Text, answer: Answer)  // record what a phone call found, and carry on
+
+type Answer = in_place | not_in_place
 
 data Run {
   wait: Duration?,  // give up if others still have its musicians after this long, such as 5m
@@ -89,6 +92,26 @@ fn settle_changes(desk: Desk, changes: [Change], wait: Duration = 0s) -> Outcome
   if latest.all(each => each.is_settled()) { :ok } else { :reserved }
 }
 
+// The caller names the step, so that a late or repeated answer isn't taken for another step's.
+fn confirm_step(desk: Desk, seen: Change, step: Str, answer: Answer) -> Outcome {
+  id = seen.plan.id
+  (hold, found) = desk.take_over(id) else {
+    Console.print("{id}: somebody is working on it, so nothing was recorded")
+    return :reserved
+  }
+
+  if found.problem is none or plan.name_key(found.step().name) != plan.name_key(step) {
+    fail Refusal { message: "{id} isn't waiting for a call about {step}: {found.status()}" }
+  }
+
+  hold.add_to_log("confirm {step} {answer.name}")
+  var mine = copy found
+  mine.accept_word(is_in_place: answer == :in_place)
+  desk.save(hold, mine)
+  worker.work_on(desk, hold, edit mine, :successor)
+  if conclude(mine) == :needs_call { :needs_call } else { :ok }
+}
+
 fn conclude(mine: Change) -> Outcome {
   Console.print("{mine.plan.id}: {mine.status()}")
   if mine.problem is not none { return :needs_call }
@@ -100,6 +123,7 @@ fn perform(options: Options) -> Outcome {
   desk = Desk.open(options.desk.path())
   match options.command {
     :run(file, run) => run_change(desk, read_plan(file), run.wait else forever)
+    :confirm(id, step, answer) => confirm_step(desk, find_change(desk, id), step, answer)
     :settle(some(id)) => settle_changes(desk, [find_change(desk, id)])
     :settle(none) => settle_changes(desk, desk.changes().filter(each => not each.is_settled()))
   }

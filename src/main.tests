@@ -268,3 +268,50 @@ test "a change of any shape ends as the spec says, wherever its owner dies" (
     expect Suppliers.history == expected
   })
 }
+
+test "a phone call decides a change whose irreversible step can't be checked" (
+  has_freight_left: Bool,
+) {
+  with_desk(() => {
+    start_tour_until("run tour/freight", if has_freight_left { :acts_and_hangs } else { :hangs })
+      .signal(:kill)
+    Suppliers.troubles["check tour/freight"] = :refuses
+    expect rebook("settle").exit_code == 3 and rebook("run gala").exit_code == 4
+    expect rebook("confirm tour hotel in-place").exit_code == 2
+
+    command = "confirm tour freight {if has_freight_left { "in-place" } else { "not-in-place" }}"
+    expect rebook(command).exit_code == 0
+    expect Suppliers.history == if has_freight_left { all_runs("tour") } else { there_and_back }
+    expect rebook(command).exit_code == 2
+  })
+}
+
+test "a step that was canceled by phone lets the unwinding go on" {
+  with_desk(() => {
+    Suppliers.troubles["run tour/freight"] = :refuses
+    Suppliers.troubles["undo tour/hotel"] = each(:refuses, :lies)
+    expect rebook("run tour").exit_code == 3
+    expect rebook("confirm tour hotel in-place").exit_code == 3
+    Suppliers.booked = ["tour/coach"]
+    expect rebook("confirm tour hotel not-in-place").exit_code == 0
+    expect Suppliers.booked.is_empty()
+  })
+}
+
+test "a command that wrongly said it worked is only repeated after a phone call" {
+  with_desk(() => {
+    Suppliers.troubles["run tour/meal"] = :lies
+    expect rebook("run tour").exit_code == 3
+    Suppliers.troubles = Map()
+    expect rebook("settle").exit_code == 3
+    expect rebook("confirm tour meal not-in-place").exit_code == 0
+    expect Suppliers.history == all_runs("tour")
+  })
+}
+
+test "nobody's word is taken while the owner is at work" {
+  with_desk(() => {
+    _ = start_tour_until("run tour/hotel", :hangs)
+    expect rebook("confirm tour hotel in-place").exit_code == 4
+  })
+}

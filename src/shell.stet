@@ -1,7 +1,6 @@
 // Runs the commands that a change supplies for its current step. They run in the desk, which is the
 // one folder that whoever takes over is sure to have.
 import exec
-import io
 import tasks
 import ./change { Change, Finding }
 import ./desk { Hold }
@@ -46,7 +45,7 @@ const lock_descriptor = 50  // Scripts use the low numbers for their own files.
 
 fn execute(hold: Hold, change: Change, verb: Str, line: Str) -> Ending {
   step = change.step()
-  add_to_log(hold, "--- {Clock.now()} {verb} {step.name}\n")
+  hold.add_to_log("{verb} {step.name}")
   lock = match Exec.from_file(hold.lock.handle, 0) {
     :ok(descriptor) => descriptor
     :failed(reason) => fail hold.lock.error(reason)
@@ -89,10 +88,4 @@ fn execute(hold: Hold, change: Change, verb: Str, line: Str) -> Ending {
       :timed_out
     }
   }
-}
-
-// The log is only for people to read, so it isn't synced.
-fn add_to_log(hold: Hold, text: Str) {
-  var log = io.open_appender(hold.log)
-  log.add(text)
 }

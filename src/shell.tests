@@ -1,4 +1,5 @@
 import exec { FakeExec, FakeStreams, Script, Scripts }
+import io
 import system { FakeDisk }
 import ./desk { Desk }
 import ./samples { sample_plan }
