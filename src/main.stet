@@ -6,6 +6,7 @@ import ./change { Change }
 import ./desk { Damaged, Desk }
 import ./plan { Id, Plan }
 import ./recovery
+import ./report
 import ./shell
 import ./worker
 
@@ -22,11 +23,16 @@ type Action =
   | run(file: cli.File, Run)  // claim a change's musicians, and carry it out
   | settle(change: Id?)  // finish or undo the changes that have no owner, or just this one
   | confirm(change: Id, step: Text, answer: Answer)  // record what a phone call found, and carry on
+  | report(Report)  // settle abandoned changes, and show the arrangements and the calls to make
 
 type Answer = in_place | not_in_place
 
 data Run {
   wait: Duration?,  // give up if others still have its musicians after this long, such as 5m
+}
+
+data Report {
+  as_is: Bool,  // only look, and settle nothing
 }
 
 Options is cli.Cli { desk as "--desk FOLDER", command as "COMMAND" }
@@ -88,8 +94,7 @@ fn make_way(desk: Desk, wanted: Plan, blockers: [Change], wait: Duration) -> Boo
 fn settle_changes(desk: Desk, changes: [Change], wait: Duration = 0s) -> Outcome {
   latest = recovery.settle(desk, changes, wait)
   for each in latest { Console.print("{each.plan.id}: {each.status()}") }
-  if latest.any(each => each.problem is not none) { return :needs_call }
-  if latest.all(each => each.is_settled()) { :ok } else { :reserved }
+  overall_outcome(latest)
 }
 
 // The caller names the step, so that a late or repeated answer isn't taken for another step's.
@@ -112,6 +117,25 @@ fn confirm_step(desk: Desk, seen: Change, step: Str, answer: Answer) -> Outcome 
   if conclude(mine) == :needs_call { :needs_call } else { :ok }
 }
 
+// It leaves alone a change that's waiting for a call, since somebody may be making that call now.
+fn print_report(desk: Desk, as_is: Bool) -> Outcome {
+  if not as_is {
+    _ = settle_changes(
+      desk,
+      desk.changes().filter(each => not each.is_settled() and each.problem is none),
+    )
+  }
+
+  changes = desk.changes()
+  io.with_stdout(add => add(report.render(changes)))
+  overall_outcome(changes)
+}
+
+fn overall_outcome(changes: [Change]) -> Outcome {
+  if changes.any(each => each.problem is not none) { return :needs_call }
+  if changes.all(each => each.is_settled()) { :ok } else { :reserved }
+}
+
 fn conclude(mine: Change) -> Outcome {
   Console.print("{mine.plan.id}: {mine.status()}")
   if mine.problem is not none { return :needs_call }
@@ -124,6 +148,7 @@ fn perform(options: Options) -> Outcome {
   match options.command {
     :run(file, run) => run_change(desk, read_plan(file), run.wait else forever)
     :confirm(id, step, answer) => confirm_step(desk, find_change(desk, id), step, answer)
+    :report(wanted) => print_report(desk, wanted.as_is)
     :settle(some(id)) => settle_changes(desk, [find_change(desk, id)])
     :settle(none) => settle_changes(desk, desk.changes().filter(each => not each.is_settled()))
   }

@@ -201,10 +201,20 @@ fn expect_all_settled(ids: [Text]) {
   expect turns.size <= 2
 }
 
+// Each of the tour's arrangements is shown as the suppliers have it, or else as unconfirmed.
+fn expect_truthful_report() {
+  shown = rebook("report --as-is").stdout
+  for name in ["coach", "hotel", "freight", "meal"] {
+    expect shown.contains("UNCONFIRMED: tour {name}")
+      or shown.contains("  tour {name}") == Suppliers.booked.has("tour/{name}")
+  }
+}
+
 test "whatever happens to an owner, its change can be settled" (is_freight_refused: Bool) {
   with_desk(() => {
     if is_freight_refused { Suppliers.troubles["run tour/freight"] = :refuses }
     ran = simulate(() => rebook("run tour"))
+    expect_truthful_report()
     expect rebook("run gala").exit_code == 0
     expect_all_settled(["tour", "gala"])
     if ran.exit_code is 0 | 1 {
@@ -313,5 +323,20 @@ test "nobody's word is taken while the owner is at work" {
   with_desk(() => {
     _ = start_tour_until("run tour/hotel", :hangs)
     expect rebook("confirm tour hotel in-place").exit_code == 4
+  })
+}
+
+test "the report first settles an abandoned change, unless it's told only to look" {
+  with_desk(() => {
+    start_tour_until("run tour/freight", :acts_and_hangs).signal(:kill)
+    as_is = rebook("report --as-is")
+    expect as_is.exit_code == 4 and as_is.stdout.contains("Ana (reserved by tour)")
+    expect Suppliers.booked.size == 3
+
+    Suppliers.troubles["run tour/meal"] = :refuses
+    expect rebook("report").stdout.contains("tour, meal: call 555 0100\n    For:  Ana, Ben\n")
+    Suppliers.troubles = Map()
+    expect rebook("report").exit_code == 3
+    expect rebook("settle").exit_code == 0 and rebook("report").exit_code == 0
   })
 }

@@ -1,0 +1,97 @@
+// The report: each traveler's arrangements, the changes that are still open, and the calls to make.
+import shlex
+import unicode
+import ./change { Change }
+import ./plan { Arrangement, name_key }
+
+type Traveler { name: Text, reserved_by: Text? = none, entries: Map<Text, Entry> = Map() }
+type Entry { kind: Text, details: Text? = none }
+
+const no_details = "nothing on record"
+
+// `changes` are in the order that they began.
+pub fn render(changes: [Change]) -> Text {
+  open = changes.filter(each => not each.is_settled())
+  sections: List<Text> = [
+    section("Travelers", travelers(changes).map(traveler => traveler.render())),
+    section("Unsettled changes", open.map(each => "{each.plan.id}: {each.status()}\n")),
+    section("Phone calls", open.filter_map(each => phone_call(each, try each.problem))),
+  ]
+
+  sections.join("\n")
+}
+
+fn section(title: Str, items: [Text]) -> Text {
+  "{title}\n{indented(if items.is_empty() { "none" } else { items.join("") })}"
+}
+
+fn indented(text: Str) -> Text { text.lines().map(line => "  {line}\n").join("") }
+
+// A musician is in one change at a time, so replaying the changes in order gives what they have
+// now.
+fn travelers(changes: [Change]) -> List<Traveler> {
+  var by_key = Map<Text, Traveler>()
+  for change in changes {
+    for name in change.plan.musicians {
+      edit traveler = by_key.get_or_insert(name_key(name), Traveler { name })
+      if not change.is_settled() { traveler.reserved_by = change.plan.id }
+    }
+
+    for at, step in change.plan.steps {
+      arrangement = step.arrangement else continue
+      kind = name_key(arrangement.kind)
+      for name in change.plan.musicians_of(step) {
+        edit traveler = by_key.get(name_key(name)) else panic("a step's musicians are its change's")
+        edit entry = traveler.entries.get_or_insert(kind, Entry { kind: arrangement.kind })
+        entry.details = details_after(change, at, arrangement, entry.details)
+      }
+    }
+  }
+
+  by_key.values().sorted_by(traveler => name_key(traveler.name))
+}
+
+// What a traveler has, given the step at `at` and what they had before it.
+fn details_after(change: Change, at: Int, arrangement: Arrangement, known: Text?) -> Text? {
+  earlier: Text? = known else arrangement.from
+  if change.position() == at and (change.attempt != :untouched or change.problem is not none) {
+    return "UNCONFIRMED: {arrangement.to}, or else {earlier else no_details}"
+  }
+
+  match change.passed.get(at) {
+    some(:made) if change.is_unwinding => "{arrangement.to} (to be undone)"
+    some(:made) if not change.is_committed() and not change.is_settled() =>
+      "{arrangement.to} (may yet be undone)"
+    some(:made | :found) => arrangement.to
+    none if not change.is_unwinding => "{earlier else no_details} (planned: {arrangement.to})"
+    some(:undone) | none => earlier
+  }
+}
+
+fn Traveler.render(self) -> Text {
+  heading = if @reserved_by is some(id) { "{@name} (reserved by {id})" } else { @name }
+  rows: List<List<Text>> =
+    @entries.values().map(entry => [entry.kind, entry.details else no_details])
+  "{heading}\n{indented(unicode.format_table(rows, []))}"
+}
+
+fn phone_call(change: Change, problem: Str) -> Text {
+  id = change.plan.id
+  step = change.step()
+  (request, answer) = if change.is_committed() {
+    ("to have it put in place, since the change can't be undone", "in-place")
+  } else if step.irreversible {
+    ("whether it went through, which decides the whole change", "in-place (or not-in-place)")
+  } else {
+    ("to have it canceled if it went through", "not-in-place")
+  }
+
+  """
+    {id}, {step.name}: call {step.phone else "the supplier"}
+      For:  {change.plan.musicians_of(step).join(", ")}
+      Why:  {problem} (see logs/{id}.log)
+      Ask:  {request}
+      Then: rebook --desk FOLDER confirm {shlex.join([id, step.name])} {answer}
+
+    """
+}
