@@ -18,3 +18,12 @@ expect_exit() {
 expect_text() {
   grep -qF -- "$2" "$1" || { echo "expected '$2' in $1, but got: $(cat "$1")"; exit 1; }
 }
+
+wait_for_file() {
+  for _ in $(seq 600); do
+    if [ -s "$1" ]; then return; fi
+    sleep 0.05
+  done
+  echo "$1 never appeared"
+  exit 1
+}

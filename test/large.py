@@ -1,0 +1,35 @@
+#!/usr/bin/env python3
+"""A desk with years of changes, each for a whole orchestra, still takes one more."""
+import json
+import os
+import subprocess
+import time
+from pathlib import Path
+
+
+def rebook(*arguments):
+    began = time.monotonic()
+    output = subprocess.check_output([os.environ["PROGRAM"], "--desk", "desk", *arguments], text=True)
+    print(f"{arguments[0]}: {time.monotonic() - began:.2f} s")
+    return output
+
+
+def run(change):
+    steps = [{"name": name, "run": f"touch {change}.{name}", "undo": f"rm {change}.{name}",
+              "check": f"test -e {change}.{name} || exit 3", "arrangement": {"kind": name, "to": change}}
+             for name in ["coach", "hotel", "freight"]]
+    musicians = [f"Zoë Player {n}" for n in range(120)]
+    Path("change.json").write_text(json.dumps({"id": change, "musicians": musicians, "steps": steps}))
+    rebook("run", "change.json")
+
+
+Path("desk").mkdir()
+run("first")
+record = json.loads(Path("desk/changes/first.json").read_text())
+for number in range(2, 5001):
+    record["number"], record["plan"]["id"] = number, f"c{number}"
+    Path(f"desk/changes/c{number}.json").write_text(json.dumps(record))
+
+run("a-last")
+assert rebook("settle") == ""
+assert rebook("report").count("a-last") == 360

@@ -1,0 +1,45 @@
+#!/bin/sh
+# Nobody checks a step while its owner, or anything that its command started, is still alive.
+set -eu
+. "$(dirname "$0")/helpers.sh"
+
+# The booking is in the hands of a process that has left its parent's session.
+cat > desk/book <<'END'
+echo $PPID > "$REBOOK_CHANGE.keeper"
+setsid sh -c 'echo $$ > "$REBOOK_CHANGE.orphan"; exec sleep 60' &
+wait
+END
+cat > desk/check <<'END'
+pid=$(cat "$REBOOK_CHANGE.orphan") || exit 3
+if [ -e "/proc/$pid/exe" ]; then touch checked-too-soon; fi
+exit 3
+END
+
+start_owner() {
+  echo '{"id": "'"$1"'", "musicians": ["Ana"], "steps": [
+    {"name": "freight", "run": ". ./book", "check": ". ./check", "irreversible": true}]}' > change.json
+  "$PROGRAM" --desk desk run change.json > /dev/null &
+  owner=$!
+  wait_for_file "desk/$1.orphan"
+}
+
+# A suspended owner isn't dead. When it's killed, the orphan goes too.
+start_owner first
+kill -STOP $owner
+trap 'kill -KILL $owner' EXIT
+expect_exit 4 rebook settle
+trap - EXIT
+kill -KILL $owner
+expect_exit 1 rebook run change.json --wait 30s
+expect_text out 'first: undone (freight: its command was interrupted)'
+
+# If the process that would kill the orphan dies as well, the orphan keeps the change locked.
+start_owner second
+keeper=$(cat desk/second.keeper)
+kill -STOP $owner
+kill -KILL "$keeper" $owner
+expect_exit 4 rebook settle
+kill "$(cat desk/second.orphan)"
+expect_exit 1 rebook run change.json --wait 30s
+
+test ! -e desk/checked-too-soon
