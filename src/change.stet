@@ -26,7 +26,10 @@ pub type Change {
   pub readonly problem: Text? = none,  // Why the current step needs a phone call.
 }
   claim @passed.size <= @plan.steps.size
-  claim @problem is none or not @is_settled()
+
+  // A change only waits for a call if it has a step left. A reader can't test `is_settled`.
+  claim @problem is none
+    or if @is_unwinding { @passed.has(:made) } else { @passed.size < @plan.steps.size }
 
   // A change that's past an irreversible step isn't being undone, and none of it ever was.
   claim if @is_unwinding {
@@ -108,6 +111,11 @@ pub fn Change.next_move(self, finding: Finding, has_failed: Bool) -> Move {
 
 // The current step is in place or, if the change is unwinding, gone.
 pub fn Change.move_on(edit self) {
+  // A step only counts as the change's own if the change started its command.
+  claim if not @is_unwinding {
+    @passed == old @passed + [if old @attempt == :untouched { Fate.found } else { Fate.made }]
+  }
+
   at = @position() else panic("a settled change can't move on")
   if @is_unwinding {
     @passed[at] = :undone
@@ -134,7 +142,7 @@ pub fn Change.note_start(edit self) { (@attempt, @problem) = (:started, none) }
 pub fn Change.note_success(edit self) { @attempt = :reported }
 
 pub fn Change.note_problem(edit self, take problem: Text) {
-  require not @is_settled()
+  proved require not @is_settled()
 
   @problem = problem
 }

@@ -22,7 +22,7 @@ data Options {
 type Action =
   | run(file: cli.File, Run)  // claim a change's musicians, and carry it out
   | settle(change: Id?)  // finish or undo the changes that have no owner, or just this one
-  | confirm(change: Id, step: Text, answer: Answer)  // record what a phone call found, and carry on
+  | confirm(change: Id, step: Text, answer: Answer)  // after a call: in-place or not-in-place
   | report(Report)  // settle abandoned changes, and show the arrangements and the calls to make
 
 type Answer = in_place | not_in_place

@@ -9,6 +9,12 @@ pub type Role = owner | successor
 pub fn work_on(desk: Desk, hold: Hold, edit change: Change, role: Role) {
   claim if succeeds { change.is_settled() or change.problem is not none }
 
+  // It never turns back from a step that may have gone through, such as the irreversible one.
+  claim before Change.turn_back(now, _) {
+    now.attempt == :untouched
+      or (last shell.check_step(_, checked) returned :exited(3) and checked == now)
+  }
+
   var failure: Ending? = none
   while not change.is_settled() {
     if role == :successor and change.needs_its_owner() {
@@ -25,6 +31,8 @@ pub fn work_on(desk: Desk, hold: Hold, edit change: Change, role: Role) {
 // Checks the current step, and acts on the answer. If it ran a command that failed, it returns how,
 // which the next turn gets as `failure`.
 fn take_turn(desk: Desk, hold: Hold, edit change: Change, failure: Ending?) -> Ending? {
+  proved require not change.is_settled()
+
   // Each command follows a check of its own, of the same step, which found that it's needed.
   claim shell.run_step.calls.size + shell.undo_step.calls.size <= 1
   claim before shell.run_step(_, now) {
