@@ -17,3 +17,21 @@
 5. Whenever an owner dies, anyone can settle its change: each command is on record before it starts.
 6. Nobody takes over a change while its owner, or any command that it started, is still running.
 7. The report never shows a doubtful arrangement as certain, and leaves out no phone call.
+
+## Other rules
+- A step is checked before its first run too. If it's in place already, it's skipped and never undone,
+  and if it's irreversible, the change is then past it.
+- A command that failed counts as done if its check says so. One that succeeded while its check
+  disagrees needs a phone call, and isn't repeated until `confirm` says that it was wrong.
+- A check that can't tell needs a phone call, unless the step wasn't begun and the change can turn back.
+- A failed undo, or a failed step past the irreversible one, needs a phone call. Each `settle`, and each
+  `run` that meets the change, tries it once more. `report` doesn't, since the call may be under way.
+- `run` waits without limit for a living owner, even a suspended one, and waiters aren't served in
+  order. It gives up, with nothing started, if a change in its way needs a phone call.
+- An id is used once. Running the same file again settles that change or says how it ended, so an
+  undone change needs a new id to be tried again.
+- Names are the same if they differ only in case, spacing or invisible characters. Accents count.
+- Whatever a command leaves running is killed when it exits, or when rebook dies, even by Ctrl-C. At a
+  timeout it gets SIGTERM, and SIGKILL two seconds later.
+- A damaged record stops `run`, `report` and a plain `settle`, since it could be a claim on anyone.
+- An arrangement's `from` is only shown if no earlier change says what the traveler had.
