@@ -2,6 +2,7 @@
 //
 //   changes/ID.json   a change's record. Until it's settled, that's the claim on its musicians.
 //   owners/ID         locked by whoever is working on the change
+//   owners/ID.command locked by its latest command, and all that that has started
 //   logs/ID.log       what its commands printed
 //   lock              locked to list or save the records
 //
@@ -23,6 +24,7 @@ pub type Hold {
   pub readonly folder: Path,
   pub readonly log: Path,
   record: Path,
+  command_lock: Path,
 }
 
 pub type Admission =
@@ -85,6 +87,13 @@ pub fn Desk.save(self, hold: Hold, change: Change) {
   hold.write(change)
 }
 
+// The lock for the next command, or none if something that the last one started still has it.
+pub fn Hold.lock_for_command(self, wait: Duration) -> io.File? {
+  file = io.open_to_write(@command_lock, durable: false)
+  file.lock(wait) catch io.Error { reason: :busy, .. } { return none }
+  file
+}
+
 // The log is only for people to read, so it isn't synced.
 pub fn Hold.add_to_log(self, event: Str) {
   var log = io.open_appender(@log)
@@ -103,7 +112,13 @@ fn Desk.lock(self, shared: Bool) -> io.File {
 fn Desk.hold(self, id: Id, wait: Duration) -> Hold {
   lock = io.open_to_write("{@folder}/owners/{id}", durable: false)
   lock.lock(wait)
-  Hold { lock, folder: @folder, log: "{@folder}/logs/{id}.log", record: @record(id) }
+  Hold {
+    lock,
+    folder: @folder,
+    log: "{@folder}/logs/{id}.log",
+    record: @record(id),
+    command_lock: "{@folder}/owners/{id}.command",
+  }
 }
 
 fn Desk.record(self, id: Id) -> Path { "{@folder}/changes/{id}.json" }

@@ -165,7 +165,8 @@ fn main() -> u8 {
       Refusal(refusal) => complain(:refused, refusal.message)
       io.Error(failure) => complain(:broken, failure.unquoted())
       Damaged(record) => complain(:broken, "changes/{record.id}.json is damaged: {record.reason}")
-      shell.Unstoppable(command) => complain(:broken, "a command can't be stopped: {command.line}")
+      shell.Unstoppable(command) =>
+        complain(:broken, "a command of {command.id} can't be stopped, so settle it later")
     }
   }
 

@@ -1,6 +1,8 @@
 // Runs the commands that a change supplies for its current step. They run in the desk, which is the
 // one folder that whoever takes over is sure to have.
 import exec
+import io
+import net
 import tasks
 import ./change { Change, Finding }
 import ./desk { Hold }
@@ -9,7 +11,7 @@ import ./desk { Hold }
 pub type Ending = exited(Int) | killed(Int) | timed_out | broke(Text)
 
 // A command may still be running, so it's too soon to check its step.
-pub data Unstoppable { line: Text }
+pub data Unstoppable { id: Text }
 
 // A script that crashes usually exits with 1, so that mustn't mean "not in place".
 pub table finding_of(ending: Ending) -> Finding {
@@ -45,17 +47,18 @@ const lock_descriptor = 50  // Scripts use the low numbers for their own files.
 
 fn execute(hold: Hold, change: Change, verb: Str, line: Str) -> Ending {
   step = change.step()
+
+  // If the process that tracks a tree is killed, the command seems to end but its children run on.
+  command_lock = hold.lock_for_command(time_to_clean_up)
+    else fail Unstoppable { id: change.plan.id }
+  (owners_copy, commands_copy) = (copy_for_child(hold.lock), copy_for_child(command_lock))
   hold.add_to_log("{verb} {step.name}")
-  lock = match Exec.from_file(hold.lock.handle, 0) {
-    :ok(descriptor) => descriptor
-    :failed(reason) => fail hold.lock.error(reason)
-  }
 
   // In a tree, all that the command starts dies with it, or with this program. They share the
   // owner's lock, so nobody can take over and check the step while one of them could still book it.
   options = exec.Start {
     group: :tree(0s),
-    extra_fds: [lock.id()],
+    extra_fds: [owners_copy.id(), commands_copy.id()],
     first_extra_fd: lock_descriptor,
     output: :file(hold.log, :append),
     error: :same_as_output,
@@ -84,8 +87,18 @@ fn execute(hold: Hold, change: Change, verb: Str, line: Str) -> Ending {
     :exited(code) => :exited(code)
     :killed(signal) => :killed(signal)
     :timed_out | :gone => {
-      if exec.stop(child, :term, time_to_clean_up) is :timed_out { fail Unstoppable { line } }
+      if exec.stop(child, :term, time_to_clean_up) is :timed_out {
+        fail Unstoppable { id: change.plan.id }
+      }
+
       :timed_out
     }
+  }
+}
+
+fn copy_for_child(file: io.File) -> net.Conn {
+  match Exec.from_file(file.handle, 0) {
+    :ok(descriptor) => descriptor
+    :failed(reason) => fail file.error(reason)
   }
 }

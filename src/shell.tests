@@ -16,12 +16,12 @@ fn run_with(script: Script) -> Ending {
   run_step(hold, change)
 }
 
-test "a command is told whom it's for, and shares the owner's lock" {
+test "a command is told whom it's for, and gets its own lock and the owner's" {
   expect run_with(Script { code: 7 }) == :exited(7)
   expect Exec.calls == [["/bin/sh", "-c", "run tour/coach"]]
   options = Exec.start_settings[0]
   expect options.env.map(variable => variable.value) == ["tour", "coach", "Ana\nBen"]
-  expect options.group is :tree(_) and options.extra_fds.size == 1
+  expect options.group is :tree(_) and options.extra_fds.size == 2
 }
 
 test "a command that hangs is stopped" {

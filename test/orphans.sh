@@ -42,4 +42,13 @@ expect_exit 4 rebook settle
 kill "$(cat desk/second.orphan)"
 expect_exit 1 rebook run change.json --wait 30s
 
+# Nor does a living owner go on while there's such an orphan.
+start_owner third
+kill -KILL "$(cat desk/third.keeper)"
+code=0
+wait $owner || code=$?
+kill "$(cat desk/third.orphan)"
+test $code = 5
+expect_exit 1 rebook run change.json --wait 30s
+
 test ! -e desk/checked-too-soon
