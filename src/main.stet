@@ -13,6 +13,13 @@ import ./worker
 // Every command that a change supplies goes through the function that has the rules for them.
 claim never uses programs except [worker.take_turn]
 
+// Only the run that has just claimed a change's musicians works on it as its owner.
+claim before worker.work_on(_, _, change, role) {
+  role == :successor or any Desk.admit(_, _) returned :admitted(_, admitted) { admitted == change }
+}
+
+claim never uses worker.take_turn except [worker.work_on]
+
 // Runs travel changes that anyone can finish or undo if their owner dies.
 data Options {
   desk: cli.File,  // the folder that the assistants share

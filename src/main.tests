@@ -296,6 +296,17 @@ test "a phone call decides a change whose irreversible step can't be checked" (
   })
 }
 
+test "a phone call that finds an earlier step in place doesn't carry its change on" {
+  with_desk(() => {
+    start_tour_until("run tour/hotel", :acts_and_hangs).signal(:kill)
+    Suppliers.troubles["check tour/hotel"] = :refuses
+    expect rebook("settle").exit_code == 3
+    Suppliers.troubles = Map()
+    expect rebook("confirm tour hotel in-place").exit_code == 0
+    expect Suppliers.history == there_and_back
+  })
+}
+
 test "a step that was canceled by phone lets the unwinding go on" {
   with_desk(() => {
     Suppliers.troubles["run tour/freight"] = :refuses

@@ -15,8 +15,28 @@ pub fn work_on(desk: Desk, hold: Hold, edit change: Change, role: Role) {
       or (last shell.check_step(_, checked) returned :exited(3) and checked == now)
   }
 
+  // It only gets past a step, in either direction, on the word of that step's check.
+  claim before Change.move_on(now) {
+    last shell.check_step(_, checked) returned :exited(code)
+      and checked == now
+      and code == if now.is_unwinding { 3 } else { 0 }
+  }
+
+  // A successor begins no step, and repeats none, of a change that isn't past an irreversible one.
+  claim before shell.run_step(_, now) { role == :owner or now.is_committed() }
+
+  // It undoes all that such a change made, unless it has to stop for a phone call.
+  claim if role == :successor and is_sure_to_be_undone(old change) { shell.run_step never called }
+  claim if role == :successor and is_sure_to_be_undone(old change) and succeeds {
+    change.problem is not none or (change.is_unwinding and not change.passed.has(:made))
+  }
+
   var failure: Ending? = none
   while not change.is_settled() {
+    invariant if role == :successor and is_sure_to_be_undone(old change) {
+      is_sure_to_be_undone(change)
+    }
+
     if role == :successor and change.needs_its_owner() {
       turn_back(edit change, "its owner left it before the point of no return")
       desk.save(hold, change)
@@ -26,6 +46,15 @@ pub fn work_on(desk: Desk, hold: Hold, edit change: Change, role: Role) {
     failure = take_turn(desk, hold, edit change, failure)
     if change.problem is not none { return }
   }
+}
+
+// Whether its owner left it with no irreversible step begun, and with a step still to begin. If the
+// irreversible step or the last one was begun, that step's check decides.
+spec fn is_sure_to_be_undone(change: Change) -> Bool {
+  begun = change.passed.size + if change.attempt == :untouched { 0 } else { 1 }
+  change.is_unwinding
+    or (begun < change.plan.steps.size
+      and every at in 0..begun { not change.plan.steps[at].irreversible })
 }
 
 // Checks the current step, and acts on the answer. If it ran a command that failed, it returns how,
