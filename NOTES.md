@@ -34,4 +34,5 @@
 - Whatever a command leaves running is killed when it exits, or when rebook dies, even by Ctrl-C. At a
   timeout it gets SIGTERM, and SIGKILL two seconds later.
 - A damaged record stops `run`, `report` and a plain `settle`, since it could be a claim on anyone.
-- An arrangement's `from` is only shown if no earlier change says what the traveler had.
+- An arrangement's `from` is only shown if no earlier change says what the traveler had, and no
+  earlier step of its own change is of the same kind.

@@ -5,7 +5,9 @@ import ./change { Change }
 import ./plan { Arrangement, name_key }
 
 type Traveler { name: Text, reserved_by: Text? = none, entries: Map<Text, Entry> = Map() }
-type Entry { kind: Text, details: Text? = none }
+
+// What a traveler has of one kind, such as a hotel.
+type Entry { kind: Text, details: Text? = none, latest_change: Text? = none }
 
 const no_details = "nothing on record"
 
@@ -43,7 +45,7 @@ fn travelers(changes: [Change]) -> List<Traveler> {
       for name in change.plan.musicians_of(step) {
         edit traveler = by_key.get(name_key(name)) else panic("a step's musicians are its change's")
         edit entry = traveler.entries.get_or_insert(kind, Entry { kind: arrangement.kind })
-        entry.details = details_after(change, at, arrangement, entry.details)
+        entry.apply(change, at, arrangement)
       }
     }
   }
@@ -51,9 +53,16 @@ fn travelers(changes: [Change]) -> List<Traveler> {
   by_key.values().sorted_by(traveler => name_key(traveler.name))
 }
 
+// Takes in the step at `at`, whose arrangement is of this entry's kind.
+fn Entry.apply(edit self, change: Change, at: Int, arrangement: Arrangement) {
+  // A second step's `from` is what the first would have made, and that may never have happened.
+  if @details is none and @latest_change != change.plan.id { @details = arrangement.from }
+  @latest_change = change.plan.id
+  @details = details_after(change, at, arrangement, @details)
+}
+
 // What a traveler has, given the step at `at` and what they had before it.
-fn details_after(change: Change, at: Int, arrangement: Arrangement, known: Text?) -> Text? {
-  earlier: Text? = known else arrangement.from
+fn details_after(change: Change, at: Int, arrangement: Arrangement, earlier: Text?) -> Text? {
   if change.position() == at and (change.attempt != :untouched or change.problem is not none) {
     return "UNCONFIRMED: {arrangement.to}, or else {earlier else no_details}"
   }

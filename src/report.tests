@@ -56,3 +56,22 @@ test "undoing a change gives back what the traveler had" {
   tour = after_steps(sample_plan(), 4)
   expect render([tour, gala]) == render([tour])
 }
+
+// A change that moves Ana to the Adler, and then on to the Post.
+fn two_moves() -> Plan {
+  var plan = sample_plan()
+  plan.steps[0].arrangement = Arrangement { kind: "hotel", to: "Adler" }
+  plan.steps[1].arrangement = Arrangement { kind: "Hotel", from: "Adler", to: "Post" }
+  plan
+}
+
+test "a move that was undone isn't shown because the next step starts from it" {
+  var tour = after_steps(two_moves(), each(0, 1, 2))
+  tour.turn_back("a test")
+  while not tour.is_settled() { tour.move_on() }
+  expect render([tour]).starts_with("Travelers\n  Ana\n    hotel    nothing on record\n    freight")
+
+  // The next change may know better.
+  expect render([tour, after_steps(sample_plan("gala"), 0)])
+    .contains("hotel    old hotel (planned: gala hotel)\n")
+}
