@@ -36,3 +36,4 @@
 - A damaged record stops `run`, `report` and a plain `settle`, since it could be a claim on anyone.
 - An arrangement's `from` is only shown if no earlier change says what the traveler had, and no
   earlier step of its own change is of the same kind.
+- A traveler has one row for each kind, and it's marked UNCONFIRMED if any step of that kind is in doubt.

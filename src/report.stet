@@ -7,7 +7,12 @@ import ./plan { Arrangement, name_key }
 type Traveler { name: Text, reserved_by: Text? = none, entries: Map<Text, Entry> = Map() }
 
 // What a traveler has of one kind, such as a hotel.
-type Entry { kind: Text, details: Text? = none, latest_change: Text? = none }
+type Entry {
+  kind: Text,
+  details: Text? = none,
+  is_unconfirmed: Bool = false,
+  latest_change: Text? = none,
+}
 
 const no_details = "nothing on record"
 
@@ -58,15 +63,24 @@ fn Entry.apply(edit self, change: Change, at: Int, arrangement: Arrangement) {
   // A second step's `from` is what the first would have made, and that may never have happened.
   if @details is none and @latest_change != change.plan.id { @details = arrangement.from }
   @latest_change = change.plan.id
-  @details = details_after(change, at, arrangement, @details)
+  if change.position() == at and (change.attempt != :untouched or change.problem is not none) {
+    @details = "{arrangement.to}, or else {@details else no_details}"
+    @is_unconfirmed = true
+  } else if @is_unconfirmed and change.passed.get(at) == :found {
+    // It was there before, so it says nothing of the step that's in doubt.
+    @details = "{@details else no_details} (already in place: {arrangement.to})"
+  } else {
+    @details = details_after(change, at, arrangement, @details)
+  }
 }
 
-// What a traveler has, given the step at `at` and what they had before it.
-fn details_after(change: Change, at: Int, arrangement: Arrangement, earlier: Text?) -> Text? {
-  if change.position() == at and (change.attempt != :untouched or change.problem is not none) {
-    return "UNCONFIRMED: {arrangement.to}, or else {earlier else no_details}"
-  }
+fn Entry.text(self) -> Text {
+  details = @details else no_details
+  if @is_unconfirmed { "UNCONFIRMED: {details}" } else { details }
+}
 
+// What a traveler has, given a step that isn't in doubt and what they had before it.
+fn details_after(change: Change, at: Int, arrangement: Arrangement, earlier: Text?) -> Text? {
   match change.passed.get(at) {
     some(:made) if change.is_unwinding => "{arrangement.to} (to be undone)"
     some(:made) if not change.is_committed() and not change.is_settled() =>
@@ -79,8 +93,7 @@ fn details_after(change: Change, at: Int, arrangement: Arrangement, earlier: Tex
 
 fn Traveler.render(self) -> Text {
   heading = if @reserved_by is some(id) { "{@name} (reserved by {id})" } else { @name }
-  rows: List<List<Text>> =
-    @entries.values().map(entry => [entry.kind, entry.details else no_details])
+  rows: List<List<Text>> = @entries.values().map(entry => [entry.kind, entry.text()])
   "{heading}\n{indented(unicode.format_table(rows, []))}"
 }
 

@@ -75,3 +75,17 @@ test "a move that was undone isn't shown because the next step starts from it" {
   expect render([tour, after_steps(sample_plan("gala"), 0)])
     .contains("hotel    old hotel (planned: gala hotel)\n")
 }
+
+test "a later step of the same kind doesn't hide a doubt" {
+  var tour = after_steps(two_moves(), 0)
+  tour.note_start()
+  doubt = "hotel    UNCONFIRMED: Adler, or else nothing on record"
+  expect render([tour]).contains("{doubt} (planned: Post)\n")
+
+  // The Post turns out to be booked already, and then the Adler's undo is begun.
+  tour.move_on()
+  tour.move_on()
+  tour.turn_back("a test")
+  tour.note_start()
+  expect render([tour]).contains("{doubt} (already in place: Post)\n")
+}
