@@ -5,6 +5,7 @@ import tasks
 import server/scenarios {
   CommandResult, HostProcess, read_file, run_command, start_command, wait, write_file,
 }
+import ./plan { Label, Step }
 import ./samples { sample_plan, sample_step }
 import ./suppliers { FakeSuppliers, Suppliers, Trouble, fake_shell }
 
@@ -349,5 +350,20 @@ test "the report first settles an abandoned change, unless it's told only to loo
     Suppliers.troubles = Map()
     expect rebook("report").exit_code == 3
     expect rebook("settle").exit_code == 0 and rebook("report").exit_code == 0
+  })
+}
+
+test "the command that the report gives for a call is accepted, whatever the names" {
+  with_desk(() => {
+    id: Id = each("tour", "-tour")
+    name: Label = each("Ana's \"big\" room", "-1 night", "--help")
+    steps: List<Step> = [sample_step(id, "freight", irreversible: true), sample_step(id, name)]
+    write_file("odd", json.encode(Plan { id, musicians: ["Ana"], steps }))
+    Suppliers.troubles["run {id}/{name}"] = :refuses
+    expect rebook("run odd").exit_code == 3
+
+    shown = rebook("report").stdout
+    command = shown.cut_text("Then: rebook --desk FOLDER ").1 else panic("no call is listed")
+    expect rebook(command.trim()) == CommandResult { stdout: "{id}: finished\n" }
   })
 }

@@ -108,12 +108,14 @@ fn phone_call(change: Change, problem: Str) -> Text {
     ("to have it canceled if it went through", "not-in-place")
   }
 
+  // Without `--`, a name that starts with a hyphen would be read as an option.
+  separator = if id.starts_with("-") or step.name.starts_with("-") { "-- " } else { "" }
   """
     {id}, {step.name}: call {step.phone else "the supplier"}
       For:  {change.plan.musicians_of(step).join(", ")}
       Why:  {problem} (see logs/{id}.log)
       Ask:  {request}
-      Then: rebook --desk FOLDER confirm {shlex.join([id, step.name])} {answer}
+      Then: rebook --desk FOLDER confirm {separator}{shlex.join([id, step.name])} {answer}
 
     """
 }
