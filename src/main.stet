@@ -126,6 +126,18 @@ fn confirm_step(desk: Desk, seen: Change, step: Str, answer: Answer) -> Outcome 
 
 // It leaves alone a change that's waiting for a call, since somebody may be making that call now.
 fn print_report(desk: Desk, as_is: Bool) -> Outcome {
+  // It shows every change as it stands after any settling, and the exit code tells of any call to
+  // make.
+  claim before report.print(shown) { last Desk.changes returned latest and shown == latest }
+  claim before report.print(_) {
+    after settle_changes(_, _, _) returned _ { Desk.changes called }
+  }
+
+  claim if succeeds {
+    last report.print(shown) returned _
+      and (result == :needs_call) == shown.any(each => each.problem is not none)
+  }
+
   if not as_is {
     _ = settle_changes(
       desk,
@@ -134,7 +146,7 @@ fn print_report(desk: Desk, as_is: Bool) -> Outcome {
   }
 
   changes = desk.changes()
-  io.with_stdout(add => add(report.render(changes)))
+  report.print(changes)
   overall_outcome(changes)
 }
 

@@ -367,3 +367,18 @@ test "the command that the report gives for a call is accepted, whatever the nam
     expect rebook(command.trim()) == CommandResult { stdout: "{id}: finished\n" }
   })
 }
+
+test "the report lists a call for each stuck change, including one whose undo failed" {
+  with_desk(() => {
+    Suppliers.troubles["run tour/freight"] = :refuses
+    Suppliers.troubles["undo tour/hotel"] = each(:refuses, :lies, :hangs)
+    Suppliers.troubles["run solo/meal"] = :refuses
+    expect rebook("run tour").exit_code == 3 and rebook("run solo").exit_code == 3
+
+    shown = rebook(each("report", "report --as-is"))
+    expect shown.exit_code == 3
+    expect shown.stdout.lines().filter(line => line.contains(": call "))
+      == ["  tour, hotel: call 555 0100", "  solo, meal: call 555 0100"]
+    expect shown.stdout.count("hotel    UNCONFIRMED: tour hotel, or else old hotel\n") == 2
+  })
+}

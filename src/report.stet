@@ -1,4 +1,5 @@
 // The report: each traveler's arrangements, the changes that are still open, and the calls to make.
+import io
 import shlex
 import unicode
 import ./change { Change }
@@ -17,22 +18,34 @@ type Entry {
 const no_details = "nothing on record"
 
 // `changes` are in the order that they began.
-pub fn render(changes: [Change]) -> Text {
+pub fn print(changes: [Change]) {
+  claim if succeeds { io.printed() == render(changes).bytes }
+
+  io.with_stdout(add => add(render(changes)))
+}
+
+fn render(changes: [Change]) -> Text {
+  // No phone call is left out, whichever way its change is going.
+  claim every change in changes {
+    if change.problem is some(problem) { result.contains(phone_call(change, problem)) }
+  }
+
   open = changes.filter(each => not each.is_settled())
   sections: List<Text> = [
     section("Travelers", travelers(changes).map(traveler => traveler.render())),
-    section("Unsettled changes", open.map(each => "{each.plan.id}: {each.status()}\n")),
+    section("Unsettled changes", open.map(each => "  {each.plan.id}: {each.status()}\n")),
     section("Phone calls", open.filter_map(each => phone_call(each, try each.problem))),
   ]
 
   sections.join("\n")
 }
 
+// Each item is whole lines, which are indented already.
 fn section(title: Str, items: [Text]) -> Text {
-  "{title}\n{indented(if items.is_empty() { "none" } else { items.join("") })}"
-}
+  claim every item in items { result.contains(item) }
 
-fn indented(text: Str) -> Text { text.lines().map(line => "  {line}\n").join("") }
+  "{title}\n{if items.is_empty() { "  none\n" } else { items.join("") }}"
+}
 
 // A musician is in one change at a time, so replaying the changes in order gives what they have
 // now.
@@ -94,10 +107,15 @@ fn details_after(change: Change, at: Int, arrangement: Arrangement, earlier: Tex
 fn Traveler.render(self) -> Text {
   heading = if @reserved_by is some(id) { "{@name} (reserved by {id})" } else { @name }
   rows: List<List<Text>> = @entries.values().map(entry => [entry.kind, entry.text()])
-  "{heading}\n{indented(unicode.format_table(rows, []))}"
+  "  {heading}\n{unicode.format_table(rows, []).lines().map(row => "    {row}\n").join("")}"
 }
 
 fn phone_call(change: Change, problem: Str) -> Text {
+  // It says whom to call, and about which step.
+  claim result.starts_with(
+    "  {change.plan.id}, {change.step().name}: call {change.step().phone else "the supplier"}\n"
+  )
+
   id = change.plan.id
   step = change.step()
   (request, answer) = if change.is_committed() {
@@ -111,11 +129,11 @@ fn phone_call(change: Change, problem: Str) -> Text {
   // Without `--`, a name that starts with a hyphen would be read as an option.
   separator = if id.starts_with("-") or step.name.starts_with("-") { "-- " } else { "" }
   """
-    {id}, {step.name}: call {step.phone else "the supplier"}
-      For:  {change.plan.musicians_of(step).join(", ")}
-      Why:  {problem} (see logs/{id}.log)
-      Ask:  {request}
-      Then: rebook --desk FOLDER confirm {separator}{shlex.join([id, step.name])} {answer}
+      {id}, {step.name}: call {step.phone else "the supplier"}
+        For:  {change.plan.musicians_of(step).join(", ")}
+        Why:  {problem} (see logs/{id}.log)
+        Ask:  {request}
+        Then: rebook --desk FOLDER confirm {separator}{shlex.join([id, step.name])} {answer}
 
     """
 }

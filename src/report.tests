@@ -89,3 +89,37 @@ test "a later step of the same kind doesn't hide a doubt" {
   tour.note_start()
   expect render([tour]).contains("{doubt} (already in place: Post)\n")
 }
+
+// What the report says to do about a change that's stuck at its current step.
+fn call_for(take change: Change) -> Text {
+  change.note_problem("no answer")
+  render([change]).cut_text("Phone calls\n").1 else panic("the section is missing")
+}
+
+test "a change that's being undone has its call listed" {
+  var plan = sample_plan("tour", ["Ana", "Ben"])
+  plan.steps[1].musicians = ["Ben"]
+  plan.steps[1].phone = none
+  var tour = after_steps(plan, 2)
+  tour.turn_back("a test")
+  if each(false, true) { tour.note_start() }
+  expect call_for(tour) == """
+      tour, hotel: call the supplier
+        For:  Ben
+        Why:  no answer (see logs/tour.log)
+        Ask:  to have it canceled if it went through
+        Then: rebook --desk FOLDER confirm tour hotel not-in-place
+
+    """
+}
+
+test "a call asks for a step to be made only if its change can't be undone" {
+  (at, request, answer) = each(
+    (1, "to have it canceled if it went through", "hotel not-in-place"),
+    (3, "to have it put in place, since the change can't be undone", "meal in-place"),
+  )
+  var tour = after_steps(sample_plan(), at)
+  tour.note_start()
+  expect call_for(tour)
+    .ends_with("Ask:  {request}\n    Then: rebook --desk FOLDER confirm tour {answer}\n")
+}
