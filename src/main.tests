@@ -382,3 +382,21 @@ test "the report lists a call for each stuck change, including one whose undo fa
     expect shown.stdout.count("hotel    UNCONFIRMED: tour hotel, or else old hotel\n") == 2
   })
 }
+
+test "a step that can't be checked is unconfirmed, though its command wasn't begun" {
+  with_desk(() => {
+    Suppliers.troubles["check tour/meal"] = :refuses
+    expect rebook("run tour").exit_code == 3
+    expect rebook("report").stdout.count("meal     UNCONFIRMED: tour meal, or else old meal\n") == 2
+  })
+}
+
+test "a step that can't be checked is unconfirmed, though its undo wasn't begun" {
+  with_desk(() => {
+    start_tour_until("check tour/freight", :hangs).signal(:kill)
+    Suppliers.troubles["check tour/hotel"] = :refuses
+    shown = rebook("report").stdout
+    expect shown.count("hotel    UNCONFIRMED: tour hotel, or else old hotel\n") == 2
+    expect shown.contains("tour, hotel: call 555 0100\n") and Suppliers.booked.size == 2
+  })
+}

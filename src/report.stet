@@ -5,6 +5,8 @@ import unicode
 import ./change { Change }
 import ./plan { Arrangement, name_key }
 
+// Travelers and their entries are found by `name_key`.
+type Travelers = Map<Text, Traveler>
 type Traveler { name: Text, reserved_by: Text? = none, entries: Map<Text, Entry> = Map() }
 
 // What a traveler has of one kind, such as a hotel.
@@ -30,9 +32,13 @@ fn render(changes: [Change]) -> Text {
     if change.problem is some(problem) { result.contains(phone_call(change, problem)) }
   }
 
+  // Nor is any traveler.
+  claim every _, traveler in travelers(changes) { result.contains(traveler.render()) }
+
+  by_name = travelers(changes).values().sorted_by(traveler => name_key(traveler.name))
   open = changes.filter(each => not each.is_settled())
   sections: List<Text> = [
-    section("Travelers", travelers(changes).map(traveler => traveler.render())),
+    section("Travelers", by_name.map(traveler => traveler.render())),
     section("Unsettled changes", open.map(each => "  {each.plan.id}: {each.status()}\n")),
     section("Phone calls", open.filter_map(each => phone_call(each, try each.problem))),
   ]
@@ -49,30 +55,104 @@ fn section(title: Str, items: [Text]) -> Text {
 
 // A musician is in one change at a time, so replaying the changes in order gives what they have
 // now.
-fn travelers(changes: [Change]) -> List<Traveler> {
-  var by_key = Map<Text, Traveler>()
-  for change in changes {
-    for name in change.plan.musicians {
-      edit traveler = by_key.get_or_insert(name_key(name), Traveler { name })
-      if not change.is_settled() { traveler.reserved_by = change.plan.id }
-    }
-
-    for at, step in change.plan.steps {
-      arrangement = step.arrangement else continue
-      kind = name_key(arrangement.kind)
-      for name in change.plan.musicians_of(step) {
-        edit traveler = by_key.get(name_key(name)) else panic("a step's musicians are its change's")
-        edit entry = traveler.entries.get_or_insert(kind, Entry { kind: arrangement.kind })
-        entry.apply(change, at, arrangement)
-      }
-    }
+fn travelers(changes: [Change]) -> Travelers {
+  // A step that's in doubt is marked for everyone whom it's for, whatever comes after it.
+  claim every change in changes {
+    every at in 0..change.plan.steps.size { marks_doubt(result, change, at) }
   }
 
-  by_key.values().sorted_by(traveler => name_key(traveler.name))
+  var everyone = Map<Text, Traveler>()
+  for count, change in changes {
+    invariant every earlier in changes[..count] {
+      every at in 0..earlier.plan.steps.size { marks_doubt(everyone, earlier, at) }
+    }
+
+    replay(edit everyone, change)
+  }
+
+  everyone
+}
+
+fn replay(edit everyone: Travelers, change: Change) {
+  claim keeps_marks(old everyone, everyone)
+  claim every at in 0..change.plan.steps.size { marks_doubt(everyone, change, at) }
+
+  for name in change.plan.musicians {
+    invariant keeps_marks(old everyone, everyone)
+
+    edit traveler = everyone.get_or_insert(name_key(name), Traveler { name })
+    if not change.is_settled() { traveler.reserved_by = change.plan.id }
+  }
+
+  for at in 0..change.plan.steps.size {
+    invariant keeps_marks(old everyone, everyone)
+    invariant every earlier in 0..at { marks_doubt(everyone, change, earlier) }
+
+    replay_step(edit everyone, change, at)
+  }
+}
+
+fn replay_step(edit everyone: Travelers, change: Change, at: Int) {
+  claim keeps_marks(old everyone, everyone)
+  claim marks_doubt(everyone, change, at)
+
+  step = change.plan.steps[at]
+  arrangement = step.arrangement else return
+  kind = name_key(arrangement.kind)
+  names = change.plan.musicians_of(step)
+  for count, name in names {
+    invariant keeps_marks(old everyone, everyone)
+    invariant if is_in_doubt(change, at) {
+      every earlier in names[..count] { is_marked(everyone, name_key(earlier), kind) }
+    }
+
+    edit traveler = everyone.get(name_key(name)) else panic("a step's musicians are its change's")
+    edit entry = traveler.entries.get_or_insert(kind, Entry { kind: arrangement.kind })
+    entry.apply(change, at, arrangement)
+  }
+}
+
+spec fn marks_doubt(everyone: Travelers, change: Change, at: Int) -> Bool {
+  if is_in_doubt(change, at) and change.plan.steps[at].arrangement is some(arrangement) {
+    every name in (change.plan.steps[at].musicians else change.plan.musicians) {
+      is_marked(everyone, name_key(name), name_key(arrangement.kind))
+    }
+  } else {
+    true
+  }
+}
+
+spec fn keeps_marks(was: Travelers, now: Travelers) -> Bool {
+  every name: Text {
+    every kind: Text {
+      if is_marked(was, name, kind) { is_marked(now, name, kind) }
+    }
+  }
+}
+
+// Whether the change is at this step, and either its command or its undo may have run with no check
+// to confirm it, or it needs a phone call.
+spec fn is_in_doubt(change: Change, at: Int) -> Bool {
+  is_current = if change.is_unwinding {
+    change.passed.get(at) == :made
+      and every later in (at + 1)..change.passed.size { change.passed[later] != :made }
+  } else {
+    at == change.passed.size and at < change.plan.steps.size
+  }
+
+  is_current and (change.attempt is :started | :reported or change.problem is not none)
+}
+
+spec fn is_marked(everyone: Travelers, name: Text, kind: Text) -> Bool {
+  everyone.get(name) is some(traveler)
+    and traveler.entries.get(kind) is some(entry)
+    and entry.is_unconfirmed
 }
 
 // Takes in the step at `at`, whose arrangement is of this entry's kind.
 fn Entry.apply(edit self, change: Change, at: Int, arrangement: Arrangement) {
+  claim @is_unconfirmed == (old @is_unconfirmed or is_in_doubt(change, at))
+
   // A second step's `from` is what the first would have made, and that may never have happened.
   if @details is none and @latest_change != change.plan.id { @details = arrangement.from }
   @latest_change = change.plan.id
@@ -88,6 +168,8 @@ fn Entry.apply(edit self, change: Change, at: Int, arrangement: Arrangement) {
 }
 
 fn Entry.text(self) -> Text {
+  claim if @is_unconfirmed { result.starts_with("UNCONFIRMED: ") }
+
   details = @details else no_details
   if @is_unconfirmed { "UNCONFIRMED: {details}" } else { details }
 }

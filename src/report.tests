@@ -123,3 +123,48 @@ test "a call asks for a step to be made only if its change can't be undone" {
   expect call_for(tour)
     .ends_with("Ask:  {request}\n    Then: rebook --desk FOLDER confirm tour {answer}\n")
 }
+
+type Event = start | succeed | get_stuck | move_on | turn_back
+
+// The hotel's row, once the coach is booked and these have happened.
+fn hotel_after(events: [Event]) -> Text {
+  var tour = after_steps(sample_plan(), 1)
+  for event in events {
+    match event {
+      :start => tour.note_start()
+      :succeed => tour.note_success()
+      :get_stuck => tour.note_problem("no answer")
+      :move_on => tour.move_on()
+      :turn_back => tour.turn_back("a test")
+    }
+  }
+
+  render([tour]).lines()[3].trim_prefix("    hotel    ")
+}
+
+const in_doubt = "UNCONFIRMED: tour hotel, or else old hotel"
+
+test hotel_after {
+  []                                         => "old hotel (planned: tour hotel)"
+  [:turn_back]                               => "old hotel"
+  [:get_stuck]                               => in_doubt
+  [:start]                                   => in_doubt
+  [:start, :succeed]                         => in_doubt
+  [:start, :turn_back]                       => "old hotel"
+  [:move_on]                                 => "tour hotel"
+  [:move_on, :turn_back]                     => "tour hotel"
+  [:start, :move_on]                         => "tour hotel (may yet be undone)"
+  [:start, :move_on, :start]                 => "tour hotel (may yet be undone)"
+  [:start, :move_on, :move_on]               => "tour hotel"
+  [:start, :move_on, :turn_back]             => "tour hotel (to be undone)"
+  [:start, :move_on, :turn_back, :get_stuck] => in_doubt
+  [:start, :move_on, :turn_back, :start]     => in_doubt
+  [:start, :move_on, :turn_back, :start, :succeed] => in_doubt
+  [:start, :move_on, :turn_back, :move_on]   => "old hotel"
+}
+
+test "a step with no arrangement has no row" {
+  var plan = sample_plan()
+  for at in 0..3 { plan.steps[at].arrangement = none }
+  expect render([after_steps(plan, 4)]).starts_with("Travelers\n  Ana\n    meal  tour meal\n\n")
+}
