@@ -44,12 +44,17 @@ pub fn Desk.open(folder: Path) -> Desk {
 
 // Every change, oldest first.
 pub fn Desk.changes(self) -> List<Change> {
+  claim before Desk.read_all(_) { Desk.lock(shared: false) returned _ }
+  claim if succeeds { last Desk.read_all returned found and found == result }
+
   _lock = @lock(shared: false)
   @read_all()
 }
 
 // Claims the plan's musicians, if they're all free.
 pub fn Desk.admit(self, plan: Plan) -> Admission {
+  claim before Desk.read_all(_) { Desk.lock(shared: false) returned _ }
+
   // No musician enters a second change while the first is unsettled.
   claim before Hold.write(_, written) {
     written.plan == plan and last Desk.read_all returned others and every other in others {
@@ -75,12 +80,16 @@ pub fn Desk.admit(self, plan: Plan) -> Admission {
 // Takes over a change, unless its owner or one of its commands is alive. The record is read after
 // that, since the last owner may have moved it on in the meantime.
 pub fn Desk.take_over(self, id: Id) -> (Hold, Change)? {
+  claim before Desk.read(_, _) { Desk.hold(id: id) returned _ }
+  claim if succeeds and result is some((_, found)) { Desk.read(id: id) returned found }
+
   hold = @hold(id, wait: 0s) catch io.Error { reason: :busy, .. } { return none }
   (hold, @read(id))
 }
 
 pub fn Desk.save(self, hold: Hold, change: Change) {
   claim if succeeds { last Hold.write(_, written) returned _ and written == change }
+  claim before Hold.write(_, _) { Desk.lock returned _ }
 
   // A save is a rename, and on some file systems a listing can miss a file that's being renamed.
   _lock = @lock(shared: true)
@@ -110,6 +119,8 @@ fn Desk.lock(self, shared: Bool) -> io.File {
 }
 
 fn Desk.hold(self, id: Id, wait: Duration) -> Hold {
+  claim if succeeds { io.File.lock(shared: false) returned _ }
+
   lock = io.open_to_write("{@folder}/owners/{id}", durable: false)
   lock.lock(wait)
   Hold {
@@ -125,6 +136,8 @@ fn Desk.record(self, id: Id) -> Path { "{@folder}/changes/{id}.json" }
 
 // A damaged record is never skipped, since it may be a claim on anyone.
 pub fn Desk.read(self, id: Id) -> Change {
+  claim if succeeds { result.plan.id == id }
+
   saved = io.read(@record(id))
   change = json.decode_saved<Change>(saved) catch e { fail Damaged { id, reason: "{e}" } }
   if change.plan.id != id { fail Damaged { id, reason: "it holds another change" } }
@@ -132,8 +145,20 @@ pub fn Desk.read(self, id: Id) -> Change {
 }
 
 fn Desk.read_all(self) -> List<Change> {
-  ids = io.list_names("{@folder}/changes").filter_map(name => Id.of(try name.strip_suffix(".json")))
+  // Every record in the folder's listing is there.
+  claim if succeeds {
+    any io.list_names(_) returned names {
+      every name in names {
+        if id_of_record(name) is some(id) { result.any(change => change.plan.id == id) }
+      }
+    }
+  }
+
+  ids = io.list_names("{@folder}/changes").filter_map(name => id_of_record(name))
   var changes = ids.map(id => @read(id))
   changes.sort_by(change => change.number)
   changes
 }
+
+// It's none for any other file, such as a save's temporary one.
+fn id_of_record(name: Str) -> Id? { Id.of(try name.strip_suffix(".json")) }

@@ -1,4 +1,5 @@
 import system { FakeDisk }
+import tasks
 import ./samples { sample_plan }
 
 with Fs, Disk, FileInfo, FileControl = FakeDisk.new()
@@ -37,4 +38,16 @@ test "a damaged record keeps everyone out" {
   desk = new_desk()
   io.save("desk/changes/old.json", each("", json.encode(Change.new(1, sample_plan("x")))))
   expect desk.admit(sample_plan()) fails Damaged { id: "old", .. }
+}
+
+test "records aren't listed while one is being saved" {
+  desk = new_desk()
+  :admitted(hold, change) = desk.admit(sample_plan()) else panic("the desk is empty")
+  is_saving = each(false, true)
+  _lock = desk.lock(shared: is_saving)
+  expect tasks.limit_waits(1s, () => if is_saving {
+    _ = desk.changes()
+  } else {
+    desk.save(hold, change)
+  }) fails io.Error { reason: :busy, .. }
 }

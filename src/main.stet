@@ -106,6 +106,19 @@ fn settle_changes(desk: Desk, changes: [Change], wait: Duration = 0s) -> Outcome
 
 // The caller names the step, so that a late or repeated answer isn't taken for another step's.
 fn confirm_step(desk: Desk, seen: Change, step: Str, answer: Answer) -> Outcome {
+  // The answer only counts for a step that's still waiting for it once the change is taken over.
+  claim before Change.accept_word(now, is_in_place) {
+    is_in_place == (answer == :in_place)
+      and now.problem is not none
+      and plan.name_key(now.step().name) == plan.name_key(step)
+      and any Desk.take_over(_, _) returned some((_, found)) { found == now }
+  }
+
+  // It's saved before anything is done about it.
+  claim before worker.work_on(_, _, now, _) {
+    last Desk.save(_, _, saved) returned _ and saved == now
+  }
+
   id = seen.plan.id
   (hold, found) = desk.take_over(id) else {
     Console.print("{id}: somebody is working on it, so nothing was recorded")

@@ -338,6 +338,43 @@ test "nobody's word is taken while the owner is at work" {
   })
 }
 
+test "nobody's word is taken for an abandoned step that needs no call" {
+  with_desk(() => {
+    start_tour_until("run tour/freight", :hangs).signal(:kill)
+    expect rebook("confirm tour freight in-place").exit_code == 2
+    expect rebook("settle").exit_code == 0 and Suppliers.history == there_and_back
+  })
+}
+
+test "of several answers that are given at once, only one counts" {
+  with_desk(() => {
+    Suppliers.troubles["run tour/freight"] = :refuses
+    Suppliers.troubles["undo tour/hotel"] = :refuses
+    Suppliers.troubles["undo tour/coach"] = :refuses
+    expect rebook("run tour").exit_code == 3
+    Suppliers.booked = ["tour/coach"]
+
+    // A second one mustn't be taken for the coach, which is stuck next.
+    codes = simulate(
+      only: [],
+      () => tasks.map_index(3, _ => rebook("confirm tour hotel not-in-place").exit_code),
+    )
+    expect codes.count(code => code == 3) == 1 and codes.all(code => code is 2 | 3 | 4)
+    expect rebook("report").stdout.contains("tour, coach: call")
+  })
+}
+
+test "a damaged record stops every command that needs all of the claims" {
+  with_desk(() => {
+    expect rebook("run solo").exit_code == 0
+    write_file("desk/changes/solo.json", "[]")
+    ran = rebook(each("run tour", "settle", "report", "report --as-is"))
+    expect ran.exit_code == 5 and ran.stdout == ""
+    expect ran.stderr.starts_with("rebook: changes/solo.json is damaged")
+    expect Suppliers.history == all_runs("solo")
+  })
+}
+
 test "the report first settles an abandoned change, unless it's told only to look" {
   with_desk(() => {
     start_tour_until("run tour/freight", :acts_and_hangs).signal(:kill)

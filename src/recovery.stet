@@ -25,6 +25,11 @@ pub fn settle(desk: Desk, changes: [Change], wait: Duration = 0s) -> List<Change
 
 // Returns false if somebody is still working on it.
 fn try_to_settle(desk: Desk, seen: Change) -> Bool {
+  // It goes by the record as it was after the takeover, since `seen` may be out of date.
+  claim before worker.work_on(_, _, change, _) {
+    any Desk.take_over(_, _) returned some((_, found)) { found == change }
+  }
+
   (hold, found) = desk.take_over(seen.plan.id) else return false
   if found.is_settled() { return true }
 

@@ -4,11 +4,20 @@ set -eu
 . "$(dirname "$0")/helpers.sh"
 demo="$(dirname "$0")/../demo"
 cp "$demo/supplier" desk
+umask 002
 
 expect_exit 3 env DOWN=hotel "$PROGRAM" --desk desk run "$demo/vienna.json"
 expect_text desk/logs/vienna.log 'no answer from the supplier'
 printf 'Ana Ruiz\nBen Okafor\n' | diff - desk/bookings/vienna.coach
 printf 'Ben Okafor\n' | diff - desk/bookings/vienna.freight
+
+# Another user of the desk's group could take the change over.
+for file in desk/lock desk/changes desk/changes/* desk/owners desk/owners/* desk/logs desk/logs/*; do
+  case $(stat -c %a "$file") in
+    *664 | *775) ;;
+    *) echo "the group can't write to $file"; exit 1 ;;
+  esac
+done
 
 expect_exit 2 rebook run missing
 expect_text err 'no such file or folder'
