@@ -94,6 +94,16 @@ pub fn Change.next_move(self, finding: Finding, has_failed: Bool) -> Move {
     not @is_committed() and (@attempt == :untouched or finding == :not_in_place)
   }
 
+  // A step that fails before the point of no return isn't tried again.
+  claim if result == :run_command and @attempt != :untouched {
+    not has_failed and (@is_unwinding or @is_committed())
+  }
+
+  // It only stops for a call if a check or a command has let it down, and turning back won't do.
+  claim if result == :phone and finding != :unknown and @attempt != :reported {
+    has_failed and (@is_unwinding or @is_committed())
+  }
+
   may_turn_back = not @is_unwinding and not @is_committed()
   if finding == :unknown {
     return if may_turn_back and @attempt == :untouched { :turn_back } else { :phone }
@@ -149,6 +159,15 @@ pub fn Change.note_problem(edit self, take problem: Text) {
 
 // A person's word on the current step stands in for its check. It never runs a command by itself.
 pub fn Change.accept_word(edit self, is_in_place: Bool) {
+  claim @problem is none
+  claim @is_unwinding == (old @is_unwinding or not (is_in_place or (old self).is_committed()))
+  claim (@passed != old @passed) == (is_in_place != old @is_unwinding)
+
+  // If it stays at the step, the record still says whether this change began it.
+  claim if @passed == old @passed and @is_unwinding == old @is_unwinding {
+    @attempt == if old @attempt == :untouched { Attempt.untouched } else { Attempt.started }
+  }
+
   if is_in_place != @is_unwinding {
     @move_on()
   } else if not @is_unwinding and not @is_committed() {

@@ -164,11 +164,18 @@ fn print_report(desk: Desk, as_is: Bool) -> Outcome {
 }
 
 fn overall_outcome(changes: [Change]) -> Outcome {
+  claim (result == :ok) == every each in changes { each.is_settled() }
+
   if changes.any(each => each.problem is not none) { return :needs_call }
   if changes.all(each => each.is_settled()) { :ok } else { :reserved }
 }
 
 fn conclude(mine: Change) -> Outcome {
+  // A caller is only told of success if every step is in place, and of an undo if none is left.
+  claim (result == :ok) == (not mine.is_unwinding and mine.passed.size == mine.plan.steps.size)
+  claim (result == :undone) == (mine.is_unwinding and not mine.passed.has(:made))
+  claim (result == :needs_call) == (mine.problem is not none)
+
   Console.print("{mine.plan.id}: {mine.status()}")
   if mine.problem is not none { return :needs_call }
   if not mine.is_settled() { return :reserved }

@@ -157,6 +157,7 @@ test "a living owner is left alone, and is waited for" {
     expect rebook("settle")
       == CommandResult { exit_code: 4, stdout: "tour: unsettled (at hotel)\n" }
     expect rebook("run gala --wait 5s").exit_code == 4
+    expect rebook("run tour --wait 1s").exit_code == 4
     expect rebook("run solo --wait 0s").exit_code == 0
     expect rebook("run gala").exit_code == 0
     expect owner.exit_code() == 0 and Suppliers.history.last_items(4) == all_runs("gala")

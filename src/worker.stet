@@ -9,6 +9,15 @@ pub type Role = owner | successor
 pub fn work_on(desk: Desk, hold: Hold, edit change: Change, role: Role) {
   claim if succeeds { change.is_settled() or change.problem is not none }
 
+  // What it has learned is saved before the next check, and before it returns.
+  claim before shell.check_step(_, now) { now == old change or is_saved(now) }
+  claim if succeeds { change == old change or is_saved(change) }
+
+  // No save takes a change back from its irreversible step, or alters its plan.
+  claim before Desk.save(_, _, saved) {
+    saved.plan == (old change).plan and (saved.is_committed() or not (old change).is_committed())
+  }
+
   // It never turns back from a step that may have gone through, such as the irreversible one.
   claim before Change.turn_back(now, _) {
     now.attempt == :untouched
@@ -48,6 +57,10 @@ pub fn work_on(desk: Desk, hold: Hold, edit change: Change, role: Role) {
   }
 }
 
+spec fn is_saved(change: Change) -> Bool {
+  last Desk.save(_, _, saved) returned _ and saved == change
+}
+
 // Whether its owner left it with no irreversible step begun, and with a step still to begin. If the
 // irreversible step or the last one was begun, that step's check decides.
 spec fn is_sure_to_be_undone(change: Change) -> Bool {
@@ -73,13 +86,8 @@ fn take_turn(desk: Desk, hold: Hold, edit change: Change, failure: Ending?) -> E
   }
 
   // It's on record before it starts.
-  claim before shell.run_step(_, now) {
-    now.attempt == :started and last Desk.save(_, _, saved) returned _ and saved == now
-  }
-
-  claim before shell.undo_step(_, now) {
-    now.attempt == :started and last Desk.save(_, _, saved) returned _ and saved == now
-  }
+  claim before shell.run_step(_, now) { now.attempt == :started and is_saved(now) }
+  claim before shell.undo_step(_, now) { now.attempt == :started and is_saved(now) }
 
   // Nothing is booked on the way back. Nothing is undone past an irreversible step, and what's
   // undone is the last step still standing of those that this change made.
@@ -90,6 +98,12 @@ fn take_turn(desk: Desk, hold: Hold, edit change: Change, failure: Ending?) -> E
       and at < now.passed.size
       and now.passed[at] == :made
       and every later in (at + 1)..now.passed.size { now.passed[later] != :made }
+  }
+
+  // A command that said that it worked is on record as that, so a successor won't repeat it.
+  claim if succeeds
+      and (shell.run_step returned :exited(0) or shell.undo_step returned :exited(0)) {
+    change.attempt == :reported
   }
 
   checked = shell.check_step(hold, change)
