@@ -438,3 +438,75 @@ test "a step that can't be checked is unconfirmed, though its undo wasn't begun"
     expect shown.contains("tour, hotel: call 555 0100\n") and Suppliers.booked.size == 2
   })
 }
+
+type Verb = run | undo | check
+type Booking = coach | hotel | freight | meal
+
+// A check that lied would break the rules whatever rebook did, so that one has no effect.
+data Mishap { verb: Verb, booking: Booking, trouble: Trouble }
+type Mishaps = List<Mishap> where 2 <= it.size <= 5
+
+// One invocation, with the suppliers' troubles while it lasts. If `dies`, it's killed in the first
+// command that hangs.
+data Visit { errand: Errand, mishaps: Mishaps, dies: Bool }
+type Errand = run | settle | report | phone
+type Visits = List<Visit> where 1 <= it.size <= 4
+
+// The confirm command for the call that the report lists, with what the supplier really has.
+fn true_answer() -> Text? {
+  shown = rebook("report --as-is").stdout
+  booking = try Booking.all.first_where(each => shown.contains("tour, {each.name}: call"))
+  is_booked = Suppliers.booked.has("tour/{booking.name}")
+  "confirm tour {booking.name} {if is_booked { "in-place" } else { "not-in-place" }}"
+}
+
+// Returns the exit code, or none if it was killed.
+fn invoke(command: Str, visit: Visit) -> Int? {
+  for mishap in visit.mishaps {
+    if mishap.verb == :check and mishap.trouble == :lies { continue }
+    Suppliers.troubles["{mishap.verb.name} tour/{mishap.booking.name}"] = mishap.trouble
+  }
+
+  process = start_command("--desk desk {command}")
+  code = process.wait_for_exit(if visit.dies { 10s } else { 1h })
+  if code is none { process.signal(:kill) }
+  wait(1s)
+  Suppliers.troubles = Map()
+  code
+}
+
+test "through any troubles, kills and calls, the report is true and the change ends whole" (
+  visits: Visits,
+) {
+  with_desk(() => {
+    for count, visit in visits {
+      command: Text = match visit.errand {
+        _ if count == 0 => "run tour"
+        :run => "run tour"
+        :settle => "settle"
+        :report => "report"
+        :phone => true_answer() else continue
+      }
+
+      (earlier, had_freight_left) = (Suppliers.history.size, Suppliers.booked.has("tour/freight"))
+      code = invoke(command, visit)
+
+      // Only the owner books anything before the freight has left.
+      if count > 0 and not had_freight_left {
+        expect Suppliers.history[earlier..].all(line => line.starts_with("undo"))
+      }
+
+      expect_truthful_report()
+      if code is not none { expect (code == 3) == (true_answer() is not none) }
+    }
+
+    // Once the suppliers behave, at most one call is still needed.
+    if rebook("settle").exit_code == 3 {
+      expect rebook(true_answer() else panic("no call is listed")).exit_code == 0
+    }
+
+    expect_truthful_report()
+    expect rebook("run gala").exit_code == 0
+    expect_all_settled(["tour", "gala"])
+  })
+}
