@@ -30,22 +30,42 @@ pub fn Ending.describe(self) -> Text {
 }
 
 pub fn check_step(hold: Hold, change: Change) -> Ending {
+  claim if succeeds { runs_only(change.step().check, result) }
+
   execute(hold, change, "check", change.step().check)
 }
 
 pub fn run_step(hold: Hold, change: Change) -> Ending {
+  claim if succeeds { runs_only(change.step().run, result) }
+
   execute(hold, change, "run", change.step().run)
 }
 
 pub fn undo_step(hold: Hold, change: Change) -> Ending {
+  claim if succeeds { runs_only(change.step().undo, result) }
+
   line = change.step().undo else panic("a plan has an undo for each step that may be undone")
   execute(hold, change, "undo", line)
+}
+
+// It ran this line and no other, and says how that ended.
+spec fn runs_only(wanted: Text?, ending: Ending) -> Bool {
+  execute.calls.size == 1
+    and any execute(_, _, _, line) returned ended { wanted == line and ended == ending }
 }
 
 const time_to_clean_up = 2s
 const lock_descriptor = 50  // Scripts use the low numbers for their own files.
 
 fn execute(hold: Hold, change: Change, verb: Str, line: Str) -> Ending {
+  // No exit code is made up, so a check that's killed or never starts can't seem to answer.
+  claim if succeeds and result is :exited(code) { exec.wait_for_end returned :exited(code) }
+
+  // Nothing starts while an earlier command of the change, or anything that it started, is alive.
+  claim before exec.start(_, _) {
+    any Hold.lock_for_command(_, _) returned lock { lock is not none }
+  }
+
   step = change.step()
 
   // If the process that tracks a tree is killed, the command seems to end but its children run on.

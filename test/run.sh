@@ -19,6 +19,13 @@ for file in desk/lock desk/changes desk/changes/* desk/owners desk/owners/* desk
   esac
 done
 
+# Signal 3 isn't exit code 3, so the step isn't made.
+echo '{"id": "quit", "musicians": ["Cy"], "steps": [
+  {"name": "coach", "run": "touch made", "check": "ulimit -c 0; kill -QUIT $$", "undo": "rm made"}]}' > quit.json
+expect_exit 1 rebook run quit.json
+expect_text out 'its check was killed by signal 3'
+test ! -e desk/made
+
 expect_exit 2 rebook run missing
 expect_text err 'no such file or folder'
 
