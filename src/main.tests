@@ -164,6 +164,22 @@ test "a living owner is left alone, and is waited for" {
   })
 }
 
+test "a living owner doesn't hide a dead one, and a change waits for both" {
+  with_desk(() => {
+    owner = start_tour_until("run tour/hotel", :acts_and_hangs)
+    Suppliers.troubles["run solo/coach"] = :acts_and_hangs
+    doomed = start_command("--desk desk run solo")
+    wait(10s)
+    doomed.signal(:kill)
+
+    write_file("duet", json.encode(sample_plan("duet", ["Ana", "Di"])))
+    expect rebook("run duet --wait 5s").exit_code == 4
+    expect Suppliers.booked == ["tour/coach", "tour/hotel"]
+    expect rebook("run duet").exit_code == 0
+    expect owner.exit_code() == 0 and Suppliers.history.last_items(4) == all_runs("duet")
+  })
+}
+
 test "a stuck change is tried again, and frees its musicians once the supplier is back" {
   with_desk(() => {
     Suppliers.troubles["run tour/freight"] = :refuses

@@ -46,6 +46,22 @@ test "a later change replaces an arrangement, and a stuck one needs a call" {
     """
 }
 
+test "a change that's being undone is unsettled, and still has its musicians" {
+  var gala = after_steps(sample_plan("gala", ["Ben", "ana"]), 2)
+  gala.turn_back("a test")
+  expect render([gala]).lines().filter(line => not line.starts_with("    ")) == [
+    "Travelers",
+    "  ana (reserved by gala)",
+    "  Ben (reserved by gala)",
+    "",
+    "Unsettled changes",
+    "  gala: unsettled (undoing hotel)",
+    "",
+    "Phone calls",
+    "  none",
+  ]
+}
+
 test "undoing a change gives back what the traveler had" {
   var gala = after_steps(sample_plan("gala"), 2)
   gala.turn_back("a test")
