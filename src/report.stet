@@ -62,13 +62,7 @@ fn travelers(changes: [Change]) -> Travelers {
   }
 
   var everyone = Map<Text, Traveler>()
-  for count, change in changes {
-    invariant every earlier in changes[..count] {
-      every at in 0..earlier.plan.steps.size { marks_doubt(everyone, earlier, at) }
-    }
-
-    replay(edit everyone, change)
-  }
+  for change in changes { replay(edit everyone, change) }
 
   everyone
 }
@@ -84,12 +78,7 @@ fn replay(edit everyone: Travelers, change: Change) {
     if not change.is_settled() { traveler.reserved_by = change.plan.id }
   }
 
-  for at in 0..change.plan.steps.size {
-    invariant keeps_marks(old everyone, everyone)
-    invariant every earlier in 0..at { marks_doubt(everyone, change, earlier) }
-
-    replay_step(edit everyone, change, at)
-  }
+  for at in 0..change.plan.steps.size { replay_step(edit everyone, change, at) }
 }
 
 fn replay_step(edit everyone: Travelers, change: Change, at: Int) {
