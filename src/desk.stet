@@ -56,14 +56,14 @@ pub fn Desk.admit(self, plan: Plan) -> Admission {
   claim before Desk.read_all(_) { Desk.lock(shared: false) returned _ }
 
   // No musician enters a second change while the first is unsettled.
-  claim before Hold.write(_, written) {
+  claim before Hold.write(_, written, _) {
     written.plan == plan and last Desk.read_all returned others and every other in others {
       other.plan.id != plan.id
         and (other.is_settled() or in_both(other.plan.musicians, plan.musicians).is_empty())
     }
   }
 
-  _lock = @lock(shared: false)
+  lock = @lock(shared: false)
   changes = @read_all()
   if changes.first_where(other => other.plan.id == plan.id) is some(known) { return :known(known) }
   blockers = changes.filter(other => not other.reserves(plan.musicians).is_empty())
@@ -73,7 +73,7 @@ pub fn Desk.admit(self, plan: Plan) -> Admission {
   // for a run that died just here, and whose locks are still being freed.
   hold = @hold(plan.id, wait: 5s)
   change = Change.new((changes.last()?.number else 0) + 1, plan)
-  hold.write(change)
+  hold.write(change, lock)
   :admitted(hold, change)
 }
 
@@ -88,12 +88,14 @@ pub fn Desk.take_over(self, id: Id) -> (Hold, Change)? {
 }
 
 pub fn Desk.save(self, hold: Hold, change: Change) {
-  claim if succeeds { last Hold.write(_, written) returned _ and written == change }
-  claim before Hold.write(_, _) { Desk.lock returned _ }
+  claim if succeeds {
+    last Hold.write(_, written, _) returned _ and written == change
+  }
+
+  claim before Hold.write(_, _, _) { Desk.lock returned _ }
 
   // A save is a rename, and on some file systems a listing can miss a file that's being renamed.
-  _lock = @lock(shared: true)
-  hold.write(change)
+  hold.write(change, @lock(shared: true))
 }
 
 // The lock for the next command, or none if something that the last one started still has it.
@@ -109,7 +111,8 @@ pub fn Hold.add_to_log(self, event: Str) {
   log.add("--- {Clock.now()} {event}\n")
 }
 
-fn Hold.write(self, change: Change) { io.save(@record, json.encode(change)) }
+// It borrows the desk's lock, so that a caller can't let go of that too soon.
+fn Hold.write(self, change: Change, _desk_lock: io.File) { io.save(@record, json.encode(change)) }
 
 // Locks are on files that follow the umask. Those of `io.lock` would keep other users out.
 fn Desk.lock(self, shared: Bool) -> io.File {
