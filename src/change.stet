@@ -80,6 +80,17 @@ pub fn Change.reserves(self, musicians: [Label]) -> List<Label> {
 }
 
 pub fn Change.step(self) -> read Step {
+  // It's the first step that's left or, on the way back, the last one that the change made.
+  claim if not @is_unwinding {
+    @passed.size < @plan.steps.size and result == @plan.steps[@passed.size]
+  }
+
+  claim every at, fate in @passed {
+    if @is_unwinding and fate == :made and not @passed[(at + 1)..].has(:made) {
+      result == @plan.steps[at]
+    }
+  }
+
   @plan.steps[@position() else panic("a settled change has no current step")]
 }
 
