@@ -46,17 +46,40 @@ group, and use `umask 002`. Commands run as whoever is settling the change, so *
 to the desk can run commands as the other assistants**.
 
 ## How sure it is
-Proved:
+Proved, of finishing and undoing:
 - A change that's recorded as past its irreversible step never turns back, and no undo is run for it.
+- Only the `run` that admitted a change acts as its owner. Anyone else begins or repeats a step only
+  if the change is past its irreversible step.
+- If the owner had begun neither the irreversible step nor the last one, whoever takes over undoes all
+  that the change made, unless it stops for a phone call or an error. That it ever ends is only tested.
 - An undo is only run for the last step still standing of those that the change made itself.
-- A change only turns back from a step that it has begun if the check says that it isn't in place,
-  or through `confirm`.
+- A change only gets past a step, or turns back from one that it has begun, on the word of that step's
+  check or of `confirm`. A check that's killed, times out or can't start gives no answer.
 - Each command and undo follows a check of its own that found it needed, and is saved as started first.
-- A change is only admitted if none of the unsettled records that were read shares a musician with it.
+  One that says it worked is saved as that before the next check.
+- `confirm` only counts for the step that's waiting for a call, and is saved before it's acted on.
 
-Only tested, with simulated kills, power cuts, disk faults and races, and with real processes: the
-locks, that all records are found, the matching of names, that a dead owner's commands are gone before
-anyone takes over, that an abandoned change does get settled, `confirm`, and the report. Several user
-accounts and network disks haven't been tried.
+Proved, of sharing the desk:
+- A change is only admitted if none of the unsettled records that were read shares a musician with it.
+  Every record in the listing is read, after the desk's lock has been taken.
+- Whoever takes over goes by the record as it's read after taking the change's lock.
+- Whether two names are the same, which files are listed and locked, and that the locks keep others
+  out, are only tested. So it's only tested that a dead owner's commands are gone before a takeover.
+
+Proved, of the report:
+- What it prints has every change's phone call, if its record needs one, with the step and whom to call.
+  The rest of the call's wording is only tested.
+- If a change is at a step whose command or undo has been begun, or that needs a call, that
+  arrangement is marked UNCONFIRMED for each of the step's musicians, whatever steps come after it.
+  Laying out a traveler's rows is only tested, and so are what they name and the other marks, such as
+  "planned" and "to be undone".
+
+Checked at run time: each change file and each record is tested against its rules as it's read, such as
+that a step that may have to be undone has an undo command.
+
+The tests use simulated kills, power cuts, disk faults and races, generated runs of troubles and phone
+calls, and real processes. They alone cover that a save survives a power cut, that an abandoned change
+gets taken over, and that rebook exits with the right code. They check the files' modes, but several
+user accounts and network disks haven't been tried.
 
 All of it trusts the checks, and your answers to `confirm`.
