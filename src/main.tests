@@ -325,6 +325,27 @@ test "a phone call that finds an earlier step in place doesn't carry its change 
   })
 }
 
+test "a booking that a phone call found isn't called undone because its check can't see it" {
+  with_desk(() => {
+    Suppliers.unlisted = ["tour/hotel"]
+    expect rebook("run tour").exit_code == 3
+    expect rebook("confirm tour hotel in-place").exit_code == 3
+    expect rebook("report").stdout.contains("tour, hotel: call")
+    expect rebook("run gala").exit_code == 4
+
+    // Either it shows up and can be undone, or it's canceled by phone.
+    if each(false, true) {
+      Suppliers.unlisted = []
+      expect rebook("settle").exit_code == 0
+    } else {
+      Suppliers.booked = ["tour/coach"]
+      expect rebook("confirm tour hotel not-in-place").exit_code == 0
+    }
+
+    expect Suppliers.booked.is_empty()
+  })
+}
+
 test "a step that was canceled by phone lets the unwinding go on" {
   with_desk(() => {
     Suppliers.troubles["run tour/freight"] = :refuses

@@ -11,7 +11,8 @@ pub port Suppliers {
 
 pub shared type FakeSuppliers {
   pub booked: List<Text> = [],
-  pub history: List<Text> = [],  // Each run and undo that took effect.
+  pub unlisted: List<Text> = [],  // Bookings that the supplier is slow to show to a check.
+  pub history: List<Text> = [],   // Each run and undo that took effect.
   pub troubles: Map<Text, Trouble> = Map(),
 }
 
@@ -21,7 +22,7 @@ pub FakeSuppliers is Suppliers {
     if trouble is some(:refuses | :lies | :hangs) { return (0, trouble) }
     (verb, some(booking)) = line.cut(' ') else panic("not a sample command")
     if verb == "check" {
-      return (if @booked.has(booking) { 0 } else { 3 }, trouble)
+      return (if @booked.has(booking) and not @unlisted.has(booking) { 0 } else { 3 }, trouble)
     }
 
     if verb == "run" {
