@@ -174,6 +174,10 @@ pub fn Change.accept_word(edit self, is_in_place: Bool) {
   claim @is_unwinding == (old @is_unwinding or not (is_in_place or (old self).is_committed()))
   claim (@passed != old @passed) == (is_in_place != old @is_unwinding)
 
+  // Only its check can tell when a step has been undone, and that's worthless if the check never
+  // saw it in place. So a step that may yet be undone is never got past on a person's word.
+  claim if @passed.size > old @passed.size { @is_committed() or @is_settled() }
+
   // If it stays at the step, the record still says whether this change began it.
   claim if @passed == old @passed and @is_unwinding == old @is_unwinding {
     @attempt == if old @attempt == :untouched { Attempt.untouched } else { Attempt.started }

@@ -538,6 +538,7 @@ test "through any troubles, kills and calls, the report is true and the change e
     }
 
     // Once the suppliers behave, at most one call is still needed.
+    Suppliers.unlisted = []
     if rebook("settle").exit_code == 3 {
       expect rebook(true_answer() else panic("no call is listed")).exit_code == 0
     }

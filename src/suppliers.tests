@@ -2,8 +2,8 @@
 import tasks
 
 // A command that `acts_and_fails` or `acts_and_hangs` does its work first. One that `lies` does
-// nothing, and exits with 0.
-pub type Trouble = refuses | lies | hangs | acts_and_fails | acts_and_hangs
+// nothing, and exits with 0. If a booking `lags`, it's made but stays unlisted.
+pub type Trouble = refuses | lies | hangs | acts_and_fails | acts_and_hangs | lags
 
 pub port Suppliers {
   perform(line: Str) -> (u8, Trouble?)
@@ -28,6 +28,7 @@ pub FakeSuppliers is Suppliers {
     if verb == "run" {
       expect not @history.has(line)  // Nothing is booked twice.
       @booked.push(booking)
+      if trouble == :lags { @unlisted.push(booking) }
     } else {
       // Nothing is undone once the freight has left, nor twice, nor out of order.
       id = booking.cut('/').0
