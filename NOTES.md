@@ -23,6 +23,8 @@
   and if it's irreversible, the change is then past it.
 - A command that failed counts as done if its check says so. One that succeeded while its check
   disagrees needs a phone call, and isn't repeated until `confirm` says that it was wrong.
+- If `confirm` finds a step in place that then has to be undone, its check has to see it too. Until it
+  does, the step needs a phone call, to have it canceled.
 - A check that can't tell needs a phone call, unless the step wasn't begun and the change can turn back.
 - A failed undo, or a failed step past the irreversible one, needs a phone call. Each `settle`, and each
   `run` that meets the change, tries it once more. `report` doesn't, since the call may be under way.

@@ -8,7 +8,7 @@ import ./plan { Label, Plan, Step, in_both }
 pub type Fate = made | found | undone
 
 // How far the current step's command has got. It's `started` if it may have run, and `reported`
-// once it has said that it worked.
+// once it, or a phone call, has said that it worked.
 pub type Attempt = untouched | started | reported
 
 // What a check says of a step.
@@ -168,11 +168,17 @@ pub fn Change.note_problem(edit self, take problem: Text) {
   @problem = problem
 }
 
-// A person's word on the current step stands in for its check. It never runs a command by itself.
+// Whether the current step would be there to stay, once the change had got past it.
+fn Change.is_step_final(self) -> Bool {
+  @is_committed() or @step().irreversible or @passed.size + 1 == @plan.steps.size
+}
+
+// Takes in a person's word on the current step. It never runs a command by itself.
 pub fn Change.accept_word(edit self, is_in_place: Bool) {
   claim @problem is none
   claim @is_unwinding == (old @is_unwinding or not (is_in_place or (old self).is_committed()))
-  claim (@passed != old @passed) == (is_in_place != old @is_unwinding)
+  claim (@passed != old @passed)
+    == if old @is_unwinding { not is_in_place } else { is_in_place and (old self).is_step_final() }
 
   // Only its check can tell when a step has been undone, and that's worthless if the check never
   // saw it in place. So a step that may yet be undone is never got past on a person's word.
@@ -180,10 +186,16 @@ pub fn Change.accept_word(edit self, is_in_place: Bool) {
 
   // If it stays at the step, the record still says whether this change began it.
   claim if @passed == old @passed and @is_unwinding == old @is_unwinding {
-    @attempt == if old @attempt == :untouched { Attempt.untouched } else { Attempt.started }
+    (@attempt == :untouched) == (old @attempt == :untouched)
+      and (@attempt == :reported)
+        == (old @attempt != :untouched and is_in_place and not @is_unwinding)
   }
 
-  if is_in_place != @is_unwinding {
+  if is_in_place and not @is_unwinding and not @is_step_final() {
+    // It needs another call, unless its check now agrees.
+    if @attempt == :started { @attempt = :reported }
+    @problem = none
+  } else if is_in_place != @is_unwinding {
     @move_on()
   } else if not @is_unwinding and not @is_committed() {
     @turn_back("{@step().name}: a phone call found that it isn't in place")

@@ -53,6 +53,16 @@ test "unwinding skips a step that was in place already" {
   expect change.is_settled() and change.passed == [:undone, :found]
 }
 
+test "a person's word is enough for the last step of a change that has no irreversible one" {
+  var plan = sample_plan()
+  plan.steps = copy plan.steps[..2]
+  var change = Change.new(1, plan)
+  change.move_on()
+  change.note_start()
+  change.accept_word(is_in_place: true)
+  expect change.status() == "finished"
+}
+
 test "a record that breaks the rules isn't read" {
   saved = json.encode(after_steps(3))
   expect json.decode_saved<Change>(saved) == after_steps(3)

@@ -346,6 +346,20 @@ test "a booking that a phone call found isn't called undone because its check ca
   })
 }
 
+test "an interrupted booking that a phone call found isn't given up on, whatever its check says" {
+  with_desk(() => {
+    start_tour_until("run tour/hotel", :acts_and_hangs).signal(:kill)
+    Suppliers.troubles["check tour/hotel"] = :refuses
+    expect rebook("settle").exit_code == 3
+    Suppliers.troubles = Map()
+    Suppliers.unlisted = ["tour/hotel"]
+    expect rebook("confirm tour hotel in-place") == CommandResult {
+      exit_code: 3,
+      stdout: "tour: needs a phone call (hotel: its command was said to have worked, but its check disagrees)\n",
+    }
+  })
+}
+
 test "a step that was canceled by phone lets the unwinding go on" {
   with_desk(() => {
     Suppliers.troubles["run tour/freight"] = :refuses

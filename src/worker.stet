@@ -165,7 +165,7 @@ fn explain(change: Change, checked: Ending, failure: Ending?) -> Text {
 
   command = if change.is_unwinding { "its undo command" } else { "its command" }
   if change.attempt == :reported {
-    return "{command} said that it worked, but its check disagrees"
+    return "{command} was said to have worked, but its check disagrees"
   }
 
   if failure is some(ending) {
