@@ -5,7 +5,6 @@ set -eu
 
 # The booking is in the hands of a process that has left its parent's session.
 cat > desk/book <<'END'
-echo $PPID > "$REBOOK_CHANGE.keeper"
 setsid sh -c 'echo $$ > "$REBOOK_CHANGE.orphan"; exec sleep 60' &
 wait
 END
@@ -15,9 +14,22 @@ if [ -e "/proc/$pid/exe" ]; then touch checked-too-soon; fi
 exit 3
 END
 
+# Like ssh, this one closes the descriptors that it was given.
+cat > desk/remote <<'END'
+#!/usr/bin/env python3
+import os, time
+os.closerange(3, 1024)
+with open(os.environ["REBOOK_CHANGE"] + ".orphan", "w") as file:
+    print(os.getpid(), file=file)
+time.sleep(60)
+END
+chmod +x desk/remote
+
+# start_owner ID [COMMAND]
 start_owner() {
+  line="echo \$PPID > $1.keeper; ${2-. ./book}"
   echo '{"id": "'"$1"'", "musicians": ["Ana"], "steps": [
-    {"name": "freight", "run": ". ./book", "check": ". ./check", "irreversible": true}]}' > change.json
+    {"name": "freight", "run": "'"$line"'", "check": ". ./check", "irreversible": true}]}' > change.json
   "$PROGRAM" --desk desk run change.json > /dev/null &
   owner=$!
   wait_for_file "desk/$1.orphan"
@@ -49,6 +61,16 @@ code=0
 wait $owner || code=$?
 kill "$(cat desk/third.orphan)"
 test $code = 5
+expect_exit 1 rebook run change.json --wait 30s
+
+# `kill -9 $(pidof rebook)` kills both too, and then the booking may have closed its copy of the lock.
+start_owner remote ./remote
+kill -STOP $owner
+kill -KILL "$(cat desk/remote.keeper)" $owner
+trap 'kill "$(cat desk/remote.orphan)"' EXIT
+expect_exit 4 rebook settle
+trap - EXIT
+kill "$(cat desk/remote.orphan)"
 expect_exit 1 rebook run change.json --wait 30s
 
 test ! -e desk/checked-too-soon
