@@ -35,6 +35,8 @@
 - Names are the same if they differ only in case, spacing or invisible characters. Accents count.
 - Whatever a command leaves running is killed when it exits, or when rebook dies, even by Ctrl-C. At a
   timeout it gets SIGTERM, and SIGKILL two seconds later.
+- If rebook's helper process is killed as well, as by `kill -9 $(pidof rebook)`, the command runs on,
+  and its change stays locked until it ends.
 - A damaged record stops `run`, `report` and a plain `settle`, since it could be a claim on anyone.
 - An arrangement's `from` is only shown if no earlier change says what the traveler had, and no
   earlier step of its own change is of the same kind.

@@ -57,6 +57,11 @@ spec fn runs_only(wanted: Text?, ending: Ending) -> Bool {
 const time_to_clean_up = 2s
 const lock_descriptor = 50  // Scripts use the low numbers for their own files.
 
+// Runs the line in $1 under a subshell that only waits for it, and so keeps the locks even if the
+// line closes them, as ssh does. The outer shell can't do that, since it dies if the process that
+// tracks its tree is killed. Each `exit` stops a shell from being replaced by what it runs.
+const lock_holder = `(/bin/sh -c "$1"; exit); exit`
+
 fn execute(hold: Hold, change: Change, verb: Str, line: Str) -> Ending {
   // No exit code is made up, so a check that's killed or never starts can't seem to answer.
   claim if succeeds and result is :exited(code) { exec.wait_for_end returned :exited(code) }
@@ -90,7 +95,8 @@ fn execute(hold: Hold, change: Change, verb: Str, line: Str) -> Ending {
     ],
   }
 
-  child = match exec.start(exec.any_program("/bin/sh", ["-c", line]), options) {
+  command = exec.any_program("/bin/sh", ["-c", lock_holder, "rebook", line])
+  child = match exec.start(command, options) {
     :started(started) => started
     :not_runnable => return :broke("the shell can't be run")
     :failed(:not_folder) => return :broke("its folder is missing")

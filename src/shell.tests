@@ -18,7 +18,7 @@ fn run_with(script: Script) -> Ending {
 
 test "a command is told whom it's for, and gets its own lock and the owner's" {
   expect run_with(Script { code: 7 }) == :exited(7)
-  expect Exec.calls == [["/bin/sh", "-c", "run tour/coach"]]
+  expect Exec.calls == [["/bin/sh", "-c", lock_holder, "rebook", "run tour/coach"]]
   options = Exec.start_settings[0]
   expect options.env.map(variable => variable.value) == ["tour", "coach", "Ana\nBen"]
   expect options.group is :tree(_) and options.extra_fds.size == 2

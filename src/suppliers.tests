@@ -42,9 +42,9 @@ pub FakeSuppliers is Suppliers {
   }
 }
 
-// Stands in for `/bin/sh -c LINE`.
+// Stands in for `/bin/sh -c SCRIPT NAME LINE`.
 pub fn fake_shell() -> u8 {
-  [_, line] = Env.args() else panic("expected -c and a line")
+  [_, _, _, line] = Env.args() else panic("expected a script and a line for it to run")
   (code, trouble) = Suppliers.perform(line)
   if trouble is some(:hangs | :acts_and_hangs) { _ = tasks.sleep(24h) }
   if trouble is some(:refuses | :acts_and_fails) { 1 } else { code }

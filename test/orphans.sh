@@ -27,12 +27,13 @@ chmod +x desk/remote
 
 # start_owner ID [COMMAND]
 start_owner() {
-  line="echo \$PPID > $1.keeper; ${2-. ./book}"
+  line=${2-. ./book}
   echo '{"id": "'"$1"'", "musicians": ["Ana"], "steps": [
     {"name": "freight", "run": "'"$line"'", "check": ". ./check", "irreversible": true}]}' > change.json
   "$PROGRAM" --desk desk run change.json > /dev/null &
   owner=$!
   wait_for_file "desk/$1.orphan"
+  keeper=$(pgrep -P $owner)
 }
 
 # A suspended owner isn't dead. When it's killed, the orphan goes too.
@@ -47,7 +48,6 @@ expect_text out 'first: undone (freight: its command was interrupted)'
 
 # If the process that would kill the orphan dies as well, the orphan keeps the change locked.
 start_owner second
-keeper=$(cat desk/second.keeper)
 kill -STOP $owner
 kill -KILL "$keeper" $owner
 expect_exit 4 rebook settle
@@ -56,7 +56,7 @@ expect_exit 1 rebook run change.json --wait 30s
 
 # Nor does a living owner go on while there's such an orphan.
 start_owner third
-kill -KILL "$(cat desk/third.keeper)"
+kill -KILL "$keeper"
 code=0
 wait $owner || code=$?
 kill "$(cat desk/third.orphan)"
@@ -66,7 +66,7 @@ expect_exit 1 rebook run change.json --wait 30s
 # `kill -9 $(pidof rebook)` kills both too, and then the booking may have closed its copy of the lock.
 start_owner remote ./remote
 kill -STOP $owner
-kill -KILL "$(cat desk/remote.keeper)" $owner
+kill -KILL "$keeper" $owner
 trap 'kill "$(cat desk/remote.orphan)"' EXIT
 expect_exit 4 rebook settle
 trap - EXIT

@@ -23,7 +23,13 @@ done
 echo '{"id": "quit", "musicians": ["Cy"], "steps": [
   {"name": "coach", "run": "touch made", "check": "ulimit -c 0; kill -QUIT $$", "undo": "rm made"}]}' > quit.json
 expect_exit 1 rebook run quit.json
-expect_text out 'its check was killed by signal 3'
+expect_text out 'its check exited with 131'
+test ! -e desk/made
+
+# The same goes for a signal to its whole group, which rebook sees for itself.
+sed 's/"quit"/"group"/; s/-QUIT \$\$/-KILL 0/' quit.json > group.json
+expect_exit 1 rebook run group.json
+expect_text out 'its check was killed by signal 9'
 test ! -e desk/made
 
 expect_exit 2 rebook run missing
