@@ -36,3 +36,17 @@ def step(name, **commands):
 code, output = run_at_terminal("login", [step("coach"), step("hotel", run="read password < /dev/tty")])
 assert code == 1 and "hotel: its command tried to use the terminal" in output, output
 assert not Path("desk/login.coach").exists()
+
+# However it uses the terminal, each kind of command counts as one that failed.
+USES = ["cat /dev/tty", "stty -echo < /dev/tty", "python3 -c 'import getpass; getpass.getpass()'"]
+for number, use in enumerate(USES):
+    for verb, expected in [("run", 1), ("check", 1), ("undo", 3)]:
+        steps = [step("coach", **{verb: use}), step("hotel", run="false")]
+        code, output = run_at_terminal(f"{verb}{number}", steps)
+        assert code == expected and "tried to use the terminal" in output, (verb, use, output)
+
+# One that's only paused is waited for.
+pause = "setsid sh -c 'touch ready; sleep 1; kill -s CONT -- -$0' $(ps -o pgid= $$) &"
+line = f"{pause} until test -e ready; do sleep 0.05; done; kill -STOP 0; wait; touch paused.coach"
+code, output = run_at_terminal("paused", [step("coach", run=line)])
+assert code == 0, output
