@@ -39,7 +39,8 @@ its `steps`. A step has:
 | `phone`, `timeout_seconds` | Optional: whom to call, and how long each of its commands may take |
 
 Commands are shell lines. They run in the desk, with no input, and with `REBOOK_CHANGE`, `REBOOK_STEP`
-and `REBOOK_MUSICIANS` (one on each line) set. What they print goes to the desk's `logs/ID.log`.
+and `REBOOK_MUSICIANS` (one on each line) set. What they print goes to the desk's `logs/ID.log`. One
+that prompts at the terminal, as for a password, is ended and counts as failed.
 
 Make the desk yourself, on a disk that has `flock`. For several users, make it a setgid folder of their
 group, and use `umask 002`. Commands run as whoever is settling the change, so **anyone who can write

@@ -8,7 +8,7 @@ import ./change { Change, Finding }
 import ./desk { Hold }
 
 // How a command ended. One that `broke` couldn't be started, or may only have run for an instant.
-pub type Ending = exited(Int) | killed(Int) | timed_out | broke(Text)
+pub type Ending = exited(Int) | killed(Int) | timed_out | wanted_terminal | broke(Text)
 
 // A command may still be running, so it's too soon to check its step.
 pub data Unstoppable { id: Text }
@@ -25,6 +25,7 @@ pub fn Ending.describe(self) -> Text {
     :exited(code) => "exited with {code}"
     :killed(signal) => "was killed by signal {signal}"
     :timed_out => "timed out"
+    :wanted_terminal => "tried to use the terminal"
     :broke(reason) => "couldn't be started ({reason})"
   }
 }
@@ -64,7 +65,7 @@ const lock_holder = `(/bin/sh -c "$1"; exit); exit`
 
 fn execute(hold: Hold, change: Change, verb: Str, line: Str) -> Ending {
   // No exit code is made up, so a check that's killed or never starts can't seem to answer.
-  claim if succeeds and result is :exited(code) { exec.wait_for_end returned :exited(code) }
+  claim if succeeds and result is :exited(code) { Exec.wait returned :exited(code) }
 
   // Nothing starts while an earlier command of the change, or anything that it started, is alive.
   claim before exec.start(_, _) {
@@ -109,15 +110,28 @@ fn execute(hold: Hold, change: Change, verb: Str, line: Str) -> Ending {
     forever
   }
 
-  match tasks.limit_waits(limit, () => exec.wait_for_end(child)) {
-    :exited(code) => :exited(code)
-    :killed(signal) => :killed(signal)
-    :timed_out | :gone => {
-      if exec.stop(child, :term, time_to_clean_up) is :timed_out {
-        fail Unstoppable { id: change.plan.id }
-      }
+  ending = tasks.limit_waits(limit, () => watch(child))
+  is_running = ending is :timed_out | :wanted_terminal
+  if is_running and exec.stop(child, :term, time_to_clean_up) is :timed_out {
+    fail Unstoppable { id: change.plan.id }
+  }
 
-      :timed_out
+  ending
+}
+
+// A command runs in the background, so the kernel stops it with one of these if it prompts at the
+// terminal, and nothing would ever resume it.
+const sigttin = 21
+const sigttou = 22
+
+// Waits until the command has ended, or has to be ended.
+fn watch(child: exec.Child) -> Ending {
+  loop {
+    match Exec.wait(child) {
+      :exited(code) => return :exited(code)
+      :killed(signal) => return :killed(signal)
+      :stopped(signal) => if signal == sigttin or signal == sigttou { return :wanted_terminal }
+      :closed | :timed_out | :canceled | :malformed => return :timed_out
     }
   }
 }

@@ -33,10 +33,11 @@ test "a shell that won't start is an ending like any other" {
 }
 
 test finding_of {
-  :exited(0)   => :in_place
-  :exited(3)   => :not_in_place
-  :exited(1)   => :unknown
-  :exited(127) => :unknown
-  :killed(3)   => :unknown
-  :timed_out   => :unknown
+  :exited(0)       => :in_place
+  :exited(3)       => :not_in_place
+  :exited(1)       => :unknown
+  :exited(127)     => :unknown
+  :killed(3)       => :unknown
+  :timed_out       => :unknown
+  :wanted_terminal => :unknown
 }
