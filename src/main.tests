@@ -442,6 +442,22 @@ test "the report first settles an abandoned change, unless it's told only to loo
   })
 }
 
+test "the report doesn't retry a change that gets stuck while it's settling another" {
+  with_desk(() => {
+    Suppliers.troubles["run solo/coach"] = :acts_and_hangs
+    doomed = start_command("--desk desk run solo")
+    wait(10s)
+    doomed.signal(:kill)
+
+    // The meal times out while the coach is being undone, and a second try would work.
+    owner = start_tour_until("run tour/meal", :hangs)
+    Suppliers.troubles["undo solo/coach"] = :acts_and_hangs
+    shown = rebook("report")
+    expect owner.exit_code() == 3 and not Suppliers.booked.has("tour/meal")
+    expect shown.exit_code == 3 and shown.stdout.contains("tour, meal: call")
+  })
+}
+
 test "the command that the report gives for a call is accepted, whatever the names" {
   with_desk(() => {
     id: Id = each("tour", "-tour")
