@@ -137,8 +137,10 @@ fn confirm_step(desk: Desk, seen: Change, step: Str, answer: Answer) -> Outcome 
   if conclude(mine) == :needs_call { :needs_call } else { :ok }
 }
 
-// It leaves alone a change that's waiting for a call, since somebody may be making that call now.
 fn print_report(desk: Desk, as_is: Bool) -> Outcome {
+  // It leaves alone a change that's waiting for a call, since somebody may be making that call now.
+  claim before worker.work_on(_, _, change, _) { change.problem is none and not as_is }
+
   // It shows every change as it stands after any settling, and the exit code tells of any call to
   // make.
   claim before report.print(shown) { last Desk.changes returned latest and shown == latest }
