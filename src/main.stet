@@ -5,7 +5,7 @@ import system
 import ./change { Change }
 import ./desk { Damaged, Desk }
 import ./plan { Id, Plan }
-import ./recovery
+import ./recovery { IfStuck }
 import ./report
 import ./shell
 import ./worker
@@ -78,7 +78,7 @@ fn run_change(desk: Desk, wanted: Plan, wait: Duration) -> Outcome {
         return conclude(mine)
       }
       :known(earlier) if earlier.plan == wanted =>
-        return conclude(recovery.settle(desk, [earlier], time_left)[0])
+        return conclude(recovery.settle(desk, [earlier], :retry, time_left)[0])
       :known(_) => fail Refusal { message: "the id {wanted.id} belongs to another change" }
       :blocked(blockers) => if not make_way(desk, wanted, blockers, time_left) {
         Console.print("{wanted.id}: not started, since its musicians are still reserved")
@@ -95,11 +95,16 @@ fn make_way(desk: Desk, wanted: Plan, blockers: [Change], wait: Duration) -> Boo
     Console.print("{wanted.id}: waiting for {blocker.plan.id}, which has reserved {names}")
   }
 
-  settle_changes(desk, blockers, wait) == :ok
+  settle_changes(desk, blockers, :retry, wait) == :ok
 }
 
-fn settle_changes(desk: Desk, changes: [Change], wait: Duration = 0s) -> Outcome {
-  latest = recovery.settle(desk, changes, wait)
+fn settle_changes(
+  desk: Desk,
+  changes: [Change],
+  if_stuck: IfStuck,
+  wait: Duration = 0s,
+) -> Outcome {
+  latest = recovery.settle(desk, changes, if_stuck, wait)
   for each in latest { Console.print("{each.plan.id}: {each.status()}") }
   overall_outcome(latest)
 }
@@ -145,7 +150,7 @@ fn print_report(desk: Desk, as_is: Bool) -> Outcome {
   // make.
   claim before report.print(shown) { last Desk.changes returned latest and shown == latest }
   claim before report.print(_) {
-    after settle_changes(_, _, _) returned _ { Desk.changes called }
+    after settle_changes(_, _, _, _) returned _ { Desk.changes called }
   }
 
   claim if succeeds {
@@ -157,6 +162,7 @@ fn print_report(desk: Desk, as_is: Bool) -> Outcome {
     _ = settle_changes(
       desk,
       desk.changes().filter(each => not each.is_settled() and each.problem is none),
+      :leave,
     )
   }
 
@@ -190,8 +196,9 @@ fn perform(options: Options) -> Outcome {
     :run(file, run) => run_change(desk, read_plan(file), run.wait else forever)
     :confirm(id, step, answer) => confirm_step(desk, find_change(desk, id), step, answer)
     :report(wanted) => print_report(desk, wanted.as_is)
-    :settle(some(id)) => settle_changes(desk, [find_change(desk, id)])
-    :settle(none) => settle_changes(desk, desk.changes().filter(each => not each.is_settled()))
+    :settle(some(id)) => settle_changes(desk, [find_change(desk, id)], :retry)
+    :settle(none) =>
+      settle_changes(desk, desk.changes().filter(each => not each.is_settled()), :retry)
   }
 }
 

@@ -9,13 +9,21 @@ pub const shortest_wait = 500ms
 
 const poll_interval = 25ms
 
+// What to do about a change that turns out to be waiting for a phone call.
+pub type IfStuck = retry | leave
+
 // Works once on each of these changes whose owner is gone within `wait`, and returns them all as
 // they then stand. It watches them together, so that a slow owner doesn't hide a dead one.
-pub fn settle(desk: Desk, changes: [Change], wait: Duration = 0s) -> List<Change> {
+pub fn settle(
+  desk: Desk,
+  changes: [Change],
+  if_stuck: IfStuck,
+  wait: Duration = 0s,
+) -> List<Change> {
   began = Clock.monotonic()
   var owned = changes.filter(each => not each.is_settled())
   loop {
-    owned = owned.filter(each => not try_to_settle(desk, each))
+    owned = owned.filter(each => not try_to_settle(desk, each, if_stuck))
     if owned.is_empty() or Clock.monotonic() - began >= max(wait, shortest_wait) { break }
     if tasks.sleep(poll_interval) is not :woke { break }
   }
@@ -24,14 +32,14 @@ pub fn settle(desk: Desk, changes: [Change], wait: Duration = 0s) -> List<Change
 }
 
 // Returns false if somebody is still working on it.
-fn try_to_settle(desk: Desk, seen: Change) -> Bool {
+fn try_to_settle(desk: Desk, seen: Change, if_stuck: IfStuck) -> Bool {
   // It goes by the record as it was after the takeover, since `seen` may be out of date.
   claim before worker.work_on(_, _, change, _) {
     any Desk.take_over(_, _) returned some((_, found)) { found == change }
   }
 
   (hold, found) = desk.take_over(seen.plan.id) else return false
-  if found.is_settled() { return true }
+  if found.is_settled() or (found.problem is not none and if_stuck == :leave) { return true }
 
   Console.print("{found.plan.id}: taking over at {found.step().name}")
   var change = copy found
