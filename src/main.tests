@@ -191,6 +191,22 @@ test "a stuck change is tried again, and frees its musicians once the supplier i
   })
 }
 
+test "a reserved musician isn't let into a second change under another typing of the name" {
+  with_desk(() => {
+    names: (Label, Label) = each(
+      ("J. S. Bach", "J.S. Bach"),
+      ("山田 太郎", "山田太郎"),
+      ("İlker Işık", "İLKER IŞIK"),
+      ("Sean O'Brien", "Sean O’Brien"),
+    )
+    write_file("tour", json.encode(sample_plan("tour", [names.0])))
+    write_file("gala", json.encode(sample_plan("gala", [names.1])))
+    Suppliers.troubles["run tour/meal"] = :refuses
+    expect rebook("run tour").exit_code == 3
+    expect rebook("run gala").exit_code == 4
+  })
+}
+
 test "running a change again only says how it ended" {
   with_desk(() => {
     expect rebook("run tour").exit_code == 0
