@@ -48,3 +48,46 @@ test "a musician is the same person however the name is typed" {
   typed: Label = each("zoë ito", " ZOË  Ito ", "Zoe\u{308} Ito", "Zoë\u{a0}Ito", "Zoë Ito\u{200b}")
   expect in_both(["Ben", "Zoë Ito"], [typed, "Benn"]) == ["Zoë Ito"]
 }
+
+// Each row has the ways that one character may be typed.
+const typings: List<List<Text>> = [
+  ["a", "A"],
+  ["b", "B"],
+  ["é", "É", "e\u{301}", "E\u{301}"],
+  ["i", "I", "İ", "ı", "I\u{307}"],
+  ["σ", "ς", "Σ"],
+  ["山"],
+  ["."],
+  ["'", "’", "‘", "ʼ", "´", "`"],
+  ["-", "‐", "‑", "–", "—", "−"],
+]
+
+const gaps: List<Text> = ["", " ", "  ", "\u{a0}", "\u{3000}", "\u{200b}", "\u{ad}"]
+
+data Keystroke { row: u8, typing: u8, gap: u8 }
+
+fn rows_of(strokes: [Keystroke]) -> List<Int> { strokes.map(each => Int(each.row) % typings.size) }
+
+fn type_out(strokes: [Keystroke]) -> Text {
+  var name = ""
+  for stroke in strokes {
+    row = typings[Int(stroke.row) % typings.size]
+    name.add(row[Int(stroke.typing) % row.size] + gaps[Int(stroke.gap) % gaps.size])
+  }
+
+  name
+}
+
+test "names are the same just if they have the same characters, however they're typed" (
+  strokes: List<Keystroke>,
+  others: List<Keystroke>,
+) {
+  key = name_key(type_out(strokes))
+  plain = strokes.map(stroke => Keystroke { row: stroke.row, typing: 0, gap: 0 })
+  expect key == name_key(type_out(plain))
+  expect (key == name_key(type_out(others))) == (rows_of(strokes) == rows_of(others))
+}
+
+test "accents and other letters count" {
+  expect name_key("Zoë Ito") != name_key(each("Zoe Ito", "Zoë Itó", "Ito Zoë", "Zoë-Ito"))
+}
