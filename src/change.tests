@@ -63,6 +63,11 @@ test "a person's word is enough for the last step of a change that has no irreve
   expect change.status() == "finished"
 }
 
+test "a record is still read if two of its names have come to be the same" {
+  saved = json.encode(Change.new(1, sample_plan("tour", ["Ana", "Ben"])))
+  expect json.decode_saved<Change>(saved.replace("Ben", "ANA")).plan.musicians == ["Ana", "ANA"]
+}
+
 test "a record that breaks the rules isn't read" {
   saved = json.encode(after_steps(3))
   expect json.decode_saved<Change>(saved) == after_steps(3)

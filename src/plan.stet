@@ -38,15 +38,20 @@ pub data Step {
 } where not irreversible or undo is none, "an irreversible step can't have an undo command"
 
 pub data Plan { id: Id, musicians: List<Label>, steps: List<Step> }
-  where are_names(musicians), "a change needs at least one musician, each listed once",
-    are_names(steps.map(step => step.name)),
-    "a change needs at least one step, each with its own name",
-    steps.all(step => step.is_within(musicians)),
-    "a step's musicians must be some of the change's, each listed once",
+  where not musicians.is_empty(), "a change needs at least one musician",
+    not steps.is_empty(), "a change needs at least one step",
+    steps.all(step => step.is_within(musicians)), "a step's musicians must be some of the change's",
     can_be_unwound(steps),
     "a step needs an undo command, unless it or an earlier one is irreversible"
 
 pub Plan is Json
+
+// A record isn't held to these, so it can still be read if more spellings come to be one name.
+type NewPlan = Plan
+  where are_distinct(it.musicians), "a change needs its musicians each listed once",
+    are_distinct(it.steps.map(step => step.name)), "each step needs its own name",
+    it.steps.all(step => are_distinct(it.musicians_of(step))),
+    "a step needs its musicians each listed once"
 
 // Two spellings with the same key are the same name. Case and spacing don't count, and nor do the
 // invisible characters that come with pasted text.
@@ -59,13 +64,13 @@ pub fn name_key(name: Str) -> Text {
   unicode.words(unicode.name_key(visible)).join(" ")
 }
 
-fn are_names(names: [Label]) -> Bool {
-  not names.is_empty() and Set.of(names.map(name => name_key(name))).size == names.size
+fn are_distinct(names: [Label]) -> Bool {
+  Set.of(names.map(name => name_key(name))).size == names.size
 }
 
 fn Step.is_within(self, group: [Label]) -> Bool {
   names = @musicians else return true
-  are_names(names) and in_both(names, group).size == names.size
+  not names.is_empty() and in_both(names, group).size == names.size
 }
 
 fn can_be_unwound(steps: [Step]) -> Bool {
@@ -89,4 +94,4 @@ pub fn in_both(names: [Label], others: [Label]) -> List<Label> {
 pub fn Plan.musicians_of(self, step: Step) -> List<Label> { step.musicians else @musicians }
 
 // A misspelled field is refused, since it might have been "irreversible".
-pub fn parse(source: [u8]) -> Plan { json.decode_strict<Plan>(source) }
+pub fn parse(source: [u8]) -> Plan { json.decode_strict<NewPlan>(source) }

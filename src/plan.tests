@@ -38,6 +38,7 @@ test "names and commands have to make sense" {
   expect refusal("Ana Ruiz", each(" ", `a\nb`, `a\tb`, `\u001b[2J`)).contains("one line of text")
   expect refusal(`["Ana Ruiz", "Ben"]`, "[]").contains("at least one musician")
   expect refusal(`["ben"]`, each(`["Cy"]`, "[]")).contains("some of the change's")
+  expect refusal(`["ben"]`, `["ben", "Ben"]`).contains("each listed once")
   expect refusal(`"hotel"`, `"coach"`).contains("its own name")
   expect refusal("move", each(" ", `a\u0000`)).contains("must be a command")
   expect refusal("30", "0").contains("timeout_seconds")
