@@ -32,7 +32,8 @@
   order. It gives up, with nothing started, if a change in its way needs a phone call.
 - An id is used once. Running the same file again settles that change or says how it ended, so an
   undone change needs a new id to be tried again.
-- Names are the same if they differ only in case, spacing or invisible characters. Accents count.
+- Names are the same if they differ only in case, spacing, invisible characters or the kind of
+  apostrophe or hyphen. Accents count, except for the dot on an i.
 - Whatever a command leaves running is killed when it exits, or when rebook dies, even by Ctrl-C. At a
   timeout it gets SIGTERM, and SIGKILL two seconds later.
 - If rebook's helper process is killed as well, as by `kill -9 $(pidof rebook)`, the command runs on,

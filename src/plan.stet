@@ -53,15 +53,27 @@ type NewPlan = Plan
     it.steps.all(step => are_distinct(it.musicians_of(step))),
     "a step needs its musicians each listed once"
 
-// Two spellings with the same key are the same name. Case and spacing don't count, and nor do the
-// invisible characters that come with pasted text.
+// Two spellings with the same key are the same name. Case and spacing don't count, nor does the
+// kind of apostrophe or hyphen, nor the invisible characters that come with pasted text.
 pub fn name_key(name: Str) -> Text {
-  var visible = ""
+  var visible = "", key = ""
   for c in name.chars {
     if not unicode.is_default_ignorable(c) { visible.push_char(c) }
   }
 
-  unicode.words(unicode.name_key(visible)).join(" ")
+  for c in unicode.name_key(visible).chars {
+    if not c.is_space() { key.push_char(plain_form(c)) }
+  }
+
+  // Turkish pairs i with İ and ı with I, so all four are one letter. İ folds to an i and a dot.
+  key.replace("i\u{307}", "i")
+}
+
+table plain_form(c: Char) -> Char {
+  '’' or '‘' or 'ʼ' or '´' or '`' => '\''
+  '‐'..='—' or '−'                => '-'
+  'ı'                             => 'i'
+  else                            => c
 }
 
 fn are_distinct(names: [Label]) -> Bool {
