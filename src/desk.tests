@@ -40,6 +40,12 @@ test "a damaged record keeps everyone out" {
   expect desk.admit(sample_plan()) fails Damaged { id: "old", .. }
 }
 
+test "a record whose number can't be followed is damaged" {
+  desk = new_desk()
+  io.save("desk/changes/old.json", json.encode(Change.new(Int.max_value(), sample_plan("old"))))
+  expect desk.admit(sample_plan("tour", ["Ben"])) fails Damaged { id: "old", .. }
+}
+
 test "records aren't listed while one is being saved" {
   desk = new_desk()
   :admitted(hold, change) = desk.admit(sample_plan()) else panic("the desk is empty")
