@@ -72,9 +72,15 @@ pub fn Desk.admit(self, plan: Plan) -> Admission {
   // The hold comes first, so that a record never seems abandoned while its owner lives. The wait is
   // for a run that died just here, and whose locks are still being freed.
   hold = @hold(plan.id, wait: 5s)
-  change = Change.new((changes.last()?.number else 0) + 1, plan)
+  change = Change.new(next_number(changes), plan)
   hold.write(change, lock)
   :admitted(hold, change)
+}
+
+fn next_number(changes: [Change]) -> Int {
+  newest = changes.last() else return 1
+  newest.number.checked_add(1)
+    else fail Damaged { id: newest.plan.id, reason: "its number is too large" }
 }
 
 // Takes over a change, unless its owner or one of its commands is alive. The record is read after
