@@ -118,7 +118,14 @@ pub fn Hold.add_to_log(self, event: Str) {
 }
 
 // It borrows the desk's lock, so that a caller can't let go of that too soon.
-fn Hold.write(self, change: Change, _desk_lock: io.File) { io.save(@record, json.encode(change)) }
+fn Hold.write(self, change: Change, _desk_lock: io.File) {
+  // Every claim that something is saved comes down to this one.
+  claim if succeeds {
+    last io.save(_, saved, durable) returned _ and durable and saved == json.encode(change).bytes
+  }
+
+  io.save(@record, json.encode(change))
+}
 
 // Locks are on files that follow the umask. Those of `io.lock` would keep other users out.
 fn Desk.lock(self, shared: Bool) -> io.File {
