@@ -7,6 +7,19 @@
   finds that step in place? Taken as no: nothing is left to do, so it's finished.
 - The spec gives no form for a check's answer. It's an exit code, and "not in place" is 3 and not 1,
   because a check that crashes usually exits with 1, and that mustn't cause a second booking.
+- Should `settle` and `run` retry a step that's waiting for a phone call? Taken as yes, but the call
+  may be under way, and then both could book it. The alternative is to wait for `confirm`.
+- Should the desk have a roster? Without one, a misspelled name is another musician, who isn't
+  reserved, and "Li Na" and "Lina" are one, who share a row in the report.
+- Can a traveler have two arrangements of a kind, such as hotels in Vienna and Graz? Taken as no: the
+  report shows only the later one, unless their kinds differ.
+- Should a desk have to be set up by a command? Today any folder that exists becomes one, so a wrong
+  path or an unmounted share is a second desk, with nobody's claims in it.
+- Should rebook defend its own files? Today, removing one from `owners/` lets a living owner's change
+  be undone under it, and the report can then be wrong. A log that can't be written stops `settle` and
+  `report` before the later changes, which `settle CHANGE` still reaches.
+- Should `--wait` cover the desk's own lock? Taken as no, so a rebook that's suspended just as it lists
+  the records holds everyone up until it's resumed or killed.
 
 ## Rules that must always hold
 1. A change that's past its irreversible step is only ever carried forward.
@@ -37,7 +50,7 @@
 - Whatever a command leaves running is killed when it exits, or when rebook dies, even by Ctrl-C. At a
   timeout it gets SIGTERM, and SIGKILL two seconds later.
 - If rebook's helper process is killed as well, as by `kill -9 $(pidof rebook)`, the command runs on,
-  and its change stays locked until it ends.
+  and its change stays locked until it ends. Nothing then kills what it leaves running.
 - A damaged record stops `run`, `report` and a plain `settle`, since it could be a claim on anyone.
 - An arrangement's `from` is only shown if no earlier change says what the traveler had, and no
   earlier step of its own change is of the same kind.

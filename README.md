@@ -44,7 +44,8 @@ that prompts at the terminal, as for a password, is ended and counts as failed.
 
 Make the desk yourself, on a disk that has `flock`. For several users, make it a setgid folder of their
 group, and use `umask 002`. Commands run as whoever is settling the change, so **anyone who can write
-to the desk can run commands as the other assistants**.
+to the desk can run commands as the other assistants**. Never remove a file from its `owners/`: a dead
+owner's lock frees itself, and removing a living one's lets two assistants work on one change.
 
 ## How sure it is
 Proved, of finishing and undoing:
@@ -58,7 +59,8 @@ Proved, of finishing and undoing:
   check or of `confirm`. A check that's killed, times out or can't start gives no answer.
 - Each command and undo follows a check of its own that found it needed, and is saved as started first.
   One that says it worked is saved as that before the next check.
-- `confirm` only counts for the step that's waiting for a call, and is saved before it's acted on.
+- `confirm` only counts for the step that's waiting for a call, and is saved before it's acted on. It
+  never takes a change past a step that may yet be undone, since only that step's check can.
 
 Proved, of sharing the desk:
 - A change is only admitted if none of the unsettled records that were read shares a musician with it.
@@ -68,6 +70,7 @@ Proved, of sharing the desk:
   out, are only tested. So it's only tested that a dead owner's commands are gone before a takeover.
 
 Proved, of the report:
+- It never retries a change that's waiting for a phone call, and with `--as-is` it works on none.
 - What it prints has every change's phone call, if its record needs one, with the step and whom to call.
   The rest of the call's wording is only tested.
 - If a change is at a step whose command or undo has been begun, or that needs a call, that
@@ -79,8 +82,10 @@ Checked at run time: each change file and each record is tested against its rule
 that a step that may have to be undone has an undo command.
 
 The tests use simulated kills, power cuts, disk faults and races, generated runs of troubles and phone
-calls, and real processes. They alone cover that a save survives a power cut, that an abandoned change
-gets taken over, and that rebook exits with the right code. They check the files' modes, but several
-user accounts and network disks haven't been tried.
+calls, and real processes. They alone cover that a save survives a power cut and reads back the same,
+that an abandoned change gets taken over, and that rebook exits with the right code. They check the
+files' modes, but several user accounts and network disks haven't been tried.
 
-All of it trusts the checks, and your answers to `confirm`.
+All of it trusts the checks, and your answers to `confirm`. If a command fails or is interrupted, and
+its check exits with 3 while the booking is still on its way, that booking is left behind. So is one
+that's made later by a process that rebook couldn't kill, such as one under `sudo`.
