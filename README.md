@@ -56,7 +56,8 @@ Proved, of finishing and undoing:
   that the change made, unless it stops for a phone call or an error. That it ever ends is only tested.
 - An undo is only run for the last step still standing of those that the change made itself.
 - A change only gets past a step, or turns back from one that it has begun, on the word of that step's
-  check or of `confirm`. A check that's killed, times out or can't start gives no answer.
+  check or of `confirm`. A check that times out or can't start gives no answer. That a killed one
+  gives none is only tested, since a shell passes on how it ended.
 - Each command and undo follows a check of its own that found it needed, and is saved as started first.
   One that says it worked is saved as that before the next check.
 - `confirm` only counts for the step that's waiting for a call, and is saved before it's acted on. It
@@ -87,5 +88,5 @@ that an abandoned change gets taken over, and that rebook exits with the right c
 files' modes, but several user accounts and network disks haven't been tried.
 
 All of it trusts the checks, and your answers to `confirm`. If a command fails or is interrupted, and
-its check exits with 3 while the booking is still on its way, that booking is left behind. So is one
-that's made later by a process that rebook couldn't kill, such as one under `sudo`.
+its check exits with 3 while the booking is still on its way, that booking is left behind or made
+twice. So is one that's made later by a process that rebook couldn't kill, such as one under `sudo`.
