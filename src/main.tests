@@ -191,6 +191,89 @@ test "a stuck change is tried again, and frees its musicians once the supplier i
   })
 }
 
+test "a booking isn't tried again behind the phone call that's making it" {
+  with_desk(() => {
+    Suppliers.troubles["run tour/meal"] = :refuses
+    expect rebook("run tour").exit_code == 3
+    Suppliers.troubles = Map()
+
+    waiting = """
+      tour: taking over at meal
+      tour: needs a phone call (meal: its command exited with 1)
+
+      """
+    expect rebook("run gala") == CommandResult {
+      exit_code: 4,
+      stdout: "gala: waiting for tour, which has reserved Ben\n{waiting}"
+        + "gala: not started, since its musicians are still reserved\n",
+    }
+
+    expect rebook(each("run tour", "settle")) == CommandResult { exit_code: 3, stdout: waiting }
+    expect not Suppliers.booked.has("tour/meal")
+
+    // Either the call makes it, or nobody is calling and it's asked for by name.
+    if each(true, false) {
+      Suppliers.booked.push("tour/meal")
+      expect rebook("confirm tour meal in-place") == CommandResult { stdout: "tour: finished\n" }
+    } else {
+      expect rebook("settle tour")
+        == CommandResult { stdout: "tour: taking over at meal\ntour: meal: done\ntour: finished\n" }
+    }
+
+    expect Suppliers.booked.count(booking => booking == "tour/meal") == 1
+  })
+}
+
+test "a booking isn't undone behind the phone call that's canceling it" {
+  with_desk(() => {
+    // Either its undo fails, or it can't be checked and is later found in place.
+    (line, reason) = each(
+      ("undo tour/hotel", "its undo command exited with 1"),
+      ("check tour/hotel", "its check exited with 1, and didn't answer 0 or 3"),
+    )
+    start_tour_until("run tour/hotel", :acts_and_hangs).signal(:kill)
+    Suppliers.troubles[line] = :refuses
+    expect rebook("settle").exit_code == 3
+    Suppliers.troubles = Map()
+
+    expect rebook(each("run tour", "settle")) == CommandResult {
+      exit_code: 3,
+      stdout: "tour: taking over at hotel\ntour: needs a phone call (hotel: {reason})\n",
+    }
+
+    expect rebook("run gala").exit_code == 4
+    expect Suppliers.booked == ["tour/coach", "tour/hotel"]
+
+    // Once its check finds it canceled, the earlier step is undone as usual.
+    if each(true, false) {
+      Suppliers.booked = ["tour/coach"]
+      expect rebook("settle").exit_code == 0
+    } else {
+      expect rebook("settle tour").exit_code == 0
+    }
+
+    expect Suppliers.booked.is_empty()
+  })
+}
+
+test "a change goes on once its check finds what the phone call made" {
+  with_desk(() => {
+    steps: List<Step> = [
+      sample_step("tour", "freight", irreversible: true),
+      sample_step("tour", "hotel"),
+      sample_step("tour", "meal"),
+    ]
+    write_file("tour", json.encode(Plan { id: "tour", musicians: ["Ben"], steps }))
+    Suppliers.troubles["run tour/hotel"] = :refuses
+    expect rebook("run tour").exit_code == 3
+
+    Suppliers.booked.push("tour/hotel")
+    ran = rebook(each("run gala", "run tour", "settle"))
+    expect ran.exit_code == 0
+    expect ran.stdout.contains("at hotel\ntour: hotel: done\ntour: meal: done\ntour: finished\n")
+  })
+}
+
 test "a reserved musician isn't let into a second change under another typing of the name" {
   with_desk(() => {
     names: (Label, Label) = each(
