@@ -74,6 +74,11 @@ pub fn Change.is_settled(self) -> Bool {
   @position() is none
 }
 
+// Whether the step at this position is waiting for a phone call.
+pub spec fn Change.is_awaiting_call(self, at: Int?) -> Bool {
+  @problem is not none and @position() == at
+}
+
 // Those of these musicians whom it keeps out of other changes.
 pub fn Change.reserves(self, musicians: [Label]) -> List<Label> {
   if @is_settled() { [] } else { in_both(@plan.musicians, musicians) }

@@ -190,7 +190,25 @@ fn conclude(mine: Change) -> Outcome {
   if mine.is_unwinding { :undone } else { :ok }
 }
 
+// Whether the step that `now` is at was waiting for a phone call when its change was taken over,
+// and the user didn't ask for it to be tried again.
+spec fn is_behind_a_call(action: Action, now: Change) -> Bool {
+  not (action is :confirm(_, _, _) | :settle(some(_)))
+    and Desk.admit never returned :admitted(_, _)
+    and last Desk.read returned found
+    and found.is_awaiting_call(now.position())
+}
+
 fn perform(options: Options) -> Outcome {
+  // Nothing is booked or canceled behind a phone call.
+  claim before shell.run_step(_, now) { not is_behind_a_call(options.command, now) }
+  claim before shell.undo_step(_, now) { not is_behind_a_call(options.command, now) }
+
+  // The commands that may try such a step again only take over the change that they name.
+  claim before Desk.take_over(_, id) {
+    if options.command is :confirm(named, _, _) | :settle(some(named)) { id == named }
+  }
+
   desk = Desk.open(options.desk.path())
   match options.command {
     :run(file, run) => run_change(desk, read_plan(file), run.wait else forever)

@@ -5,6 +5,7 @@ import tasks
 import server/scenarios {
   CommandResult, HostProcess, read_file, run_command, start_command, wait, write_file,
 }
+import ./change { Attempt, Finding }
 import ./plan { Label, Step }
 import ./samples { sample_plan, sample_step }
 import ./suppliers { FakeSuppliers, Suppliers, Trouble, fake_shell }
@@ -271,6 +272,50 @@ test "a change goes on once its check finds what the phone call made" {
     ran = rebook(each("run gala", "run tour", "settle"))
     expect ran.exit_code == 0
     expect ran.stdout.contains("at hotel\ntour: hotel: done\ntour: meal: done\ntour: finished\n")
+  })
+}
+
+// Leaves the tour waiting for a call about this step, with those before it booked.
+fn leave_tour_waiting(at: Int, is_unwinding: Bool, attempt: Attempt) {
+  var tour = Change.new(1, sample_plan("tour", ["Ana", "Ben"]))
+  for step in tour.plan.steps[..at] { Suppliers.booked.push("tour/{step.name}") }
+  for _ in 0..(if is_unwinding { at + 1 } else { at }) {
+    tour.note_start()
+    tour.move_on()
+  }
+
+  if is_unwinding { tour.turn_back("a setback") }
+  if attempt != :untouched { tour.note_start() }
+  if attempt == :reported { tour.note_success() }
+  tour.note_problem("the first reason")
+  write_file("desk/changes/tour.json", json.encode(tour))
+}
+
+test "however a step came to need a call, and whatever its check says, it's only checked" {
+  with_desk(() => {
+    (at, is_unwinding) = each((0, false), (1, false), (2, false), (3, false), (0, true), (1, true))
+    (attempt, finding) = (each(Attempt.all), each(Finding.all))
+
+    // A change that can turn back never waits at a step that it hasn't begun.
+    if attempt == :untouched and not is_unwinding and at < 3 { return }
+    leave_tour_waiting(at, is_unwinding, attempt)
+    booking = "tour/{sample_plan().steps[at].name}"
+    if finding == :in_place { Suppliers.booked.push(booking) }
+    if finding == :unknown { Suppliers.troubles["check {booking}"] = :refuses }
+
+    printed = rebook(each("run gala", "run tour", "settle")).stdout
+    expect Suppliers.asked.filter(line => line.ends_with(booking)) == ["check {booking}"]
+
+    is_as_wanted = (finding == :in_place) != is_unwinding
+    expected: Text = match finding {
+      :unknown => "its check exited with 1"
+      :in_place if at >= 2 => "tour: finished\n"
+      :not_in_place if is_unwinding or (attempt == :started and at < 3) => "tour: undone ("
+      _ if attempt == :reported and not is_as_wanted => "but its check disagrees)\n"
+      else => ": the first reason)\n"
+    }
+
+    expect printed.contains(expected)
   })
 }
 
@@ -615,13 +660,17 @@ type Mishaps = List<Mishap> where 2 <= it.size <= 5
 // One invocation, with the suppliers' troubles while it lasts. If `dies`, it's killed in the first
 // command that hangs.
 data Visit { errand: Errand, mishaps: Mishaps, dies: Bool }
-type Errand = run | settle | report | phone
+type Errand = run | settle | settle_by_name | report | phone
 type Visits = List<Visit> where 1 <= it.size <= 4
+
+fn booking_to_call_about() -> Booking? {
+  shown = rebook("report --as-is").stdout
+  Booking.all.first_where(each => shown.contains("tour, {each.name}: call"))
+}
 
 // The confirm command for the call that the report lists, with what the supplier really has.
 fn true_answer() -> Text? {
-  shown = rebook("report --as-is").stdout
-  booking = try Booking.all.first_where(each => shown.contains("tour, {each.name}: call"))
+  booking = try booking_to_call_about()
   is_booked = Suppliers.booked.has("tour/{booking.name}")
   "confirm tour {booking.name} {if is_booked { "in-place" } else { "not-in-place" }}"
 }
@@ -650,12 +699,21 @@ test "through any troubles, kills and calls, the report is true and the change e
         _ if count == 0 => "run tour"
         :run => "run tour"
         :settle => "settle"
+        :settle_by_name => "settle tour"
         :report => "report"
         :phone => true_answer() else continue
       }
 
       (earlier, had_freight_left) = (Suppliers.history.size, Suppliers.booked.has("tour/freight"))
+      awaited = booking_to_call_about()
+      Suppliers.asked = []
       code = invoke(command, visit)
+
+      // A step that's waiting for a call is only checked, unless it's asked for.
+      if awaited is some(booking) and visit.errand is :run | :settle | :report {
+        asked = Suppliers.asked.filter(line => line.ends_with(booking.name))
+        expect asked == if visit.errand == :report { [] } else { ["check tour/{booking.name}"] }
+      }
 
       // Only the owner books anything before the freight has left.
       if count > 0 and not had_freight_left {

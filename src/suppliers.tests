@@ -13,11 +13,13 @@ pub shared type FakeSuppliers {
   pub booked: List<Text> = [],
   pub unlisted: List<Text> = [],  // Bookings that the supplier is slow to show to a check.
   pub history: List<Text> = [],   // Each run and undo that took effect.
+  pub asked: List<Text> = [],     // Each command, whether or not it did.
   pub troubles: Map<Text, Trouble> = Map(),
 }
 
 pub FakeSuppliers is Suppliers {
   fn perform(edit self, line: Str) -> (u8, Trouble?) {
+    @asked.push(line)
     trouble: Trouble? = @troubles.get(line)
     if trouble is some(:refuses | :lies | :hangs) { return (0, trouble) }
     (verb, some(booking)) = line.cut(' ') else panic("not a sample command")
