@@ -7,8 +7,6 @@
   finds that step in place? Taken as no: nothing is left to do, so it's finished.
 - The spec gives no form for a check's answer. It's an exit code, and "not in place" is 3 and not 1,
   because a check that crashes usually exits with 1, and that mustn't cause a second booking.
-- Should `settle` and `run` retry a step that's waiting for a phone call? Taken as yes, but the call
-  may be under way, and then both could book it. The alternative is to wait for `confirm`.
 - Should the desk have a roster? Without one, a misspelled name is another musician, who isn't
   reserved, and "Li Na" and "Lina" are one, who share a row in the report.
 - Can a traveler have two arrangements of a kind, such as hotels in Vienna and Graz? Taken as no: the
@@ -30,6 +28,8 @@
 5. Whenever an owner dies, anyone can settle its change: each command is on record before it starts.
 6. Nobody takes over a change while its owner, or any command that it started, is still running.
 7. The report never shows a doubtful arrangement as certain, and leaves out no phone call.
+8. While a step waits for a phone call, its command and its undo are only run by `confirm`, or by a
+   `settle` that names its change.
 
 ## Other rules
 - A step is checked before its first run too. If it's in place already, it's skipped and never undone,
@@ -39,8 +39,10 @@
 - If `confirm` finds a step in place that then has to be undone, its check has to see it too. Until it
   does, the step needs a phone call, to have it canceled.
 - A check that can't tell needs a phone call, unless the step wasn't begun and the change can turn back.
-- A failed undo, or a failed step past the irreversible one, needs a phone call. Each `settle`, and each
-  `run` that meets the change, tries it once more. `report` doesn't, since the call may be under way.
+- A failed undo, or a failed step past the irreversible one, needs a phone call. Each `settle CHANGE`
+  tries it once more.
+- When `run` or a plain `settle` holds back from a waiting step's command or undo, the step keeps its
+  reason. That's still replaced if its check can't tell, or denies a success that was reported.
 - `run` waits without limit for a living owner, even a suspended one, and waiters aren't served in
   order. It gives up, with nothing started, if a change in its way needs a phone call.
 - An id is used once. Running the same file again settles that change or says how it ended, so an

@@ -17,13 +17,19 @@ Build it with `stet build`, and then, from this folder:
 | `rebook --desk FOLDER …` | What it does |
 |-|-|
 | `run FILE [--wait 5m]` | Settles or waits for the changes that have its musicians, and then carries this one out |
-| `settle [CHANGE]` | Finishes or undoes changes that have no owner, and tries stuck ones again |
+| `settle` | Finishes or undoes the changes that have no owner |
+| `settle CHANGE` | Does that for one change, and tries a step that's waiting for a phone call again |
 | `report [--as-is]` | Settles abandoned changes, and shows each traveler's arrangements and the calls to make |
 | `confirm CHANGE STEP in-place` or `not-in-place` | Records what a phone call found, and carries on |
 
 It exits with 0 if all is well, 1 if `run`'s change was undone, 2 for a bad request, 3 if a phone call
 is needed, 4 if musicians are still reserved, and 5 if the desk can't be used or a command can't be
 stopped.
+
+While a step waits for a phone call, only `confirm` and `settle CHANGE` run its command or its undo.
+**`settle CHANGE` is for when nobody is making the call**, or both could book it. `run` and a plain
+`settle` only run its check, and carry on if that gets the change past the step. A step that's found in
+place but would then be undone keeps waiting. `report` leaves it alone.
 
 ## Writing a change
 A change is a JSON file, like [demo/vienna.json](demo/vienna.json), with an `id`, its `musicians` and
@@ -62,6 +68,9 @@ Proved, of finishing and undoing:
   One that says it worked is saved as that before the next check.
 - `confirm` only counts for the step that's waiting for a call, and is saved before it's acted on. It
   never takes a change past a step that may yet be undone, since only that step's check can.
+- If a step is waiting for a call when its change is taken over, its command and its undo are only run
+  by `confirm` or `settle CHANGE`, which take over no change but the one that they name. That the
+  other commands still check it, and keep its reason, is only tested.
 
 Proved, of sharing the desk:
 - A change is only admitted if none of the unsettled records that were read shares a musician with it.

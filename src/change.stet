@@ -178,6 +178,13 @@ fn Change.is_step_final(self) -> Bool {
   @is_committed() or @step().irreversible or @passed.size + 1 == @plan.steps.size
 }
 
+// Whether this move would lead to running the command or the undo of a step that's waiting for a
+// phone call. A successor undoes a step as soon as it's past it, unless that step is final.
+pub fn Change.would_cross_call(self, move: Move) -> Bool {
+  @problem is not none
+    and (move == :run_command or (move == :move_on and not @is_unwinding and not @is_step_final()))
+}
+
 // Takes in a person's word on the current step. It never runs a command by itself.
 pub fn Change.accept_word(edit self, is_in_place: Bool) {
   claim @problem is none

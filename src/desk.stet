@@ -87,7 +87,9 @@ fn next_number(changes: [Change]) -> Int {
 // that, since the last owner may have moved it on in the meantime.
 pub fn Desk.take_over(self, id: Id) -> (Hold, Change)? {
   claim before Desk.read(_, _) { Desk.hold(id: id) returned _ }
-  claim if succeeds and result is some((_, found)) { Desk.read(id: id) returned found }
+  claim if succeeds and result is some((_, found)) {
+    last Desk.read(id: id) returned latest and latest == found
+  }
 
   hold = @hold(id, wait: 0s) catch io.Error { reason: :busy, .. } { return none }
   (hold, @read(id))

@@ -78,7 +78,7 @@ fn run_change(desk: Desk, wanted: Plan, wait: Duration) -> Outcome {
         return conclude(mine)
       }
       :known(earlier) if earlier.plan == wanted =>
-        return conclude(recovery.settle(desk, [earlier], :retry, time_left)[0])
+        return conclude(recovery.settle(desk, [earlier], :check, time_left)[0])
       :known(_) => fail Refusal { message: "the id {wanted.id} belongs to another change" }
       :blocked(blockers) => if not make_way(desk, wanted, blockers, time_left) {
         Console.print("{wanted.id}: not started, since its musicians are still reserved")
@@ -95,7 +95,7 @@ fn make_way(desk: Desk, wanted: Plan, blockers: [Change], wait: Duration) -> Boo
     Console.print("{wanted.id}: waiting for {blocker.plan.id}, which has reserved {names}")
   }
 
-  settle_changes(desk, blockers, :retry, wait) == :ok
+  settle_changes(desk, blockers, :check, wait) == :ok
 }
 
 fn settle_changes(
@@ -216,7 +216,7 @@ fn perform(options: Options) -> Outcome {
     :report(wanted) => print_report(desk, wanted.as_is)
     :settle(some(id)) => settle_changes(desk, [find_change(desk, id)], :retry)
     :settle(none) =>
-      settle_changes(desk, desk.changes().filter(each => not each.is_settled()), :retry)
+      settle_changes(desk, desk.changes().filter(each => not each.is_settled()), :check)
   }
 }
 

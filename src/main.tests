@@ -275,6 +275,17 @@ test "a change goes on once its check finds what the phone call made" {
   })
 }
 
+test "assistants who are waiting for an owner don't retry the step that it gets stuck at" {
+  with_desk(() => {
+    // The meal times out, and a second try would work.
+    owner = start_tour_until("run tour/meal", :hangs)
+    commands: List<Text> = ["run gala", "run tour", "run gala"]
+    codes = simulate(only: [], () => tasks.map(commands, command => rebook(command).exit_code))
+    expect owner.exit_code() == 3 and codes == [4, 3, 4]
+    expect Suppliers.asked.count(line => line == "run tour/meal") == 1
+  })
+}
+
 // Leaves the tour waiting for a call about this step, with those before it booked.
 fn leave_tour_waiting(at: Int, is_unwinding: Bool, attempt: Attempt) {
   var tour = Change.new(1, sample_plan("tour", ["Ana", "Ben"]))
@@ -480,7 +491,7 @@ test "a booking that a phone call found isn't called undone because its check ca
     // Either it shows up and can be undone, or it's canceled by phone.
     if each(false, true) {
       Suppliers.unlisted = []
-      expect rebook("settle").exit_code == 0
+      expect rebook("settle").exit_code == 3 and rebook("settle tour").exit_code == 0
     } else {
       Suppliers.booked = ["tour/coach"]
       expect rebook("confirm tour hotel not-in-place").exit_code == 0
@@ -581,8 +592,8 @@ test "the report first settles an abandoned change, unless it's told only to loo
     Suppliers.troubles["run tour/meal"] = :refuses
     expect rebook("report").stdout.contains("tour, meal: call 555 0100\n    For:  Ana, Ben\n")
     Suppliers.troubles = Map()
-    expect rebook("report").exit_code == 3
-    expect rebook("settle").exit_code == 0 and rebook("report").exit_code == 0
+    expect rebook("report").exit_code == 3 and rebook("settle").exit_code == 3
+    expect rebook("settle tour").exit_code == 0 and rebook("report").exit_code == 0
   })
 }
 

@@ -2,6 +2,7 @@
 import tasks
 import ./change { Change }
 import ./desk { Desk }
+import ./shell
 import ./worker
 
 // A dead owner's lock lasts until its commands have been killed, which takes a moment.
@@ -9,8 +10,9 @@ pub const shortest_wait = 500ms
 
 const poll_interval = 25ms
 
-// What to do about a change that turns out to be waiting for a phone call.
-pub type IfStuck = retry | leave
+// What to do about a change that turns out to be waiting for a phone call. That call may be under
+// way, so `retry` is only for a change that the user has named.
+pub type IfStuck = retry | check | leave
 
 // Works once on each of these changes whose owner is gone within `wait`, and returns them all as
 // they then stand. It watches them together, so that a slow owner doesn't hide a dead one.
@@ -38,11 +40,19 @@ fn try_to_settle(desk: Desk, seen: Change, if_stuck: IfStuck) -> Bool {
     any Desk.take_over(_, _) returned some((_, found)) { found == change }
   }
 
+  claim before shell.run_step(_, now) { if_stuck == :retry or needed_no_call(now) }
+  claim before shell.undo_step(_, now) { if_stuck == :retry or needed_no_call(now) }
+
   (hold, found) = desk.take_over(seen.plan.id) else return false
   if found.is_settled() or (found.problem is not none and if_stuck == :leave) { return true }
 
   Console.print("{found.plan.id}: taking over at {found.step().name}")
   var change = copy found
-  worker.work_on(desk, hold, edit change, :successor)
+  worker.work_on(desk, hold, edit change, :successor, may_retry: if_stuck == :retry)
   true
+}
+
+// Whether the step that `now` is at wasn't waiting for a phone call when its record was read.
+spec fn needed_no_call(now: Change) -> Bool {
+  last Desk.read returned found and not found.is_awaiting_call(now.position())
 }

@@ -5,8 +5,9 @@ import ./shell { Ending }
 
 pub type Role = owner | successor
 
-// Returns when the change is settled or needs a phone call.
-pub fn work_on(desk: Desk, hold: Hold, edit change: Change, role: Role) {
+// Returns when the change is settled or needs a phone call. A step that's already waiting for one
+// is only checked, unless `may_retry` says that nobody is making that call.
+pub fn work_on(desk: Desk, hold: Hold, edit change: Change, role: Role, may_retry: Bool = false) {
   claim if succeeds { change.is_settled() or change.problem is not none }
 
   // What it has learned is saved before the next check, and before it returns.
@@ -40,8 +41,21 @@ pub fn work_on(desk: Desk, hold: Hold, edit change: Change, role: Role) {
     change.problem is not none or (change.is_unwinding and not change.passed.has(:made))
   }
 
+  // It doesn't run the command or the undo of a step that was waiting for a call, unless it may.
+  claim before shell.run_step(_, now) {
+    may_retry or not (old change).is_awaiting_call(now.position())
+  }
+
+  claim before shell.undo_step(_, now) {
+    may_retry or not (old change).is_awaiting_call(now.position())
+  }
+
   var failure: Ending? = none
   while not change.is_settled() {
+    invariant if not may_retry and (old change).problem is not none {
+      change == old change or ((old change).position() is some(at) and is_done_with(change, at))
+    }
+
     invariant if role == :successor and is_sure_to_be_undone(old change) {
       is_sure_to_be_undone(change)
     }
@@ -52,13 +66,22 @@ pub fn work_on(desk: Desk, hold: Hold, edit change: Change, role: Role) {
       continue
     }
 
-    failure = take_turn(desk, hold, edit change, failure)
+    failure = take_turn(desk, hold, edit change, failure, may_retry)
     if change.problem is not none { return }
   }
 }
 
 spec fn is_saved(change: Change) -> Bool {
   last Desk.save(_, _, saved) returned _ and saved == change
+}
+
+// Whether the change will never come back to this step.
+spec fn is_done_with(change: Change, at: Int) -> Bool {
+  if change.is_unwinding {
+    change.passed.get(at) != :made
+  } else {
+    at < change.passed.size and (change.is_committed() or change.is_settled())
+  }
 }
 
 // Whether its owner left it with no irreversible step begun, and with a step still to begin. If the
@@ -72,7 +95,13 @@ spec fn is_sure_to_be_undone(change: Change) -> Bool {
 
 // Checks the current step, and acts on the answer. If it ran a command that failed, it returns how,
 // which the next turn gets as `failure`.
-fn take_turn(desk: Desk, hold: Hold, edit change: Change, failure: Ending?) -> Ending? {
+fn take_turn(
+  desk: Desk,
+  hold: Hold,
+  edit change: Change,
+  failure: Ending?,
+  may_retry: Bool,
+) -> Ending? {
   proved require not change.is_settled()
 
   // Each command follows a check of its own, of the same step, which found that it's needed.
@@ -108,7 +137,10 @@ fn take_turn(desk: Desk, hold: Hold, edit change: Change, failure: Ending?) -> E
 
   checked = shell.check_step(hold, change)
   finding = shell.finding_of(checked)
-  match change.next_move(finding, has_failed: failure is not none) {
+  move = change.next_move(finding, has_failed: failure is not none)
+  if not may_retry and change.would_cross_call(move) { return none }
+
+  match move {
     :run_command => return run_command(desk, hold, edit change)
     :move_on => {
       Console.print("{change.plan.id}: {change.step().name}: {achievement(change)}")
