@@ -3,7 +3,7 @@
 import json
 import tasks
 import server/scenarios {
-  CommandResult, HostProcess, read_file, run_command, start_command, wait, write_file,
+  CommandResult, HostProcess, main_host, read_file, run_command, start_command, wait, write_file,
 }
 import ./change { Attempt, Finding }
 import ./plan { Label, Step }
@@ -579,6 +579,61 @@ test "a damaged record stops every command that needs all of the claims" {
     expect ran.exit_code == 5 and ran.stdout == ""
     expect ran.stderr.starts_with("rebook: changes/solo.json is damaged")
     expect Suppliers.history == all_runs("solo")
+  })
+}
+
+// Starts this change, and kills it once its coach is booked.
+fn abandon_at_coach(id: Str) {
+  Suppliers.troubles["run {id}/coach"] = :acts_and_hangs
+  doomed = start_command("--desk desk run {id}")
+  wait(10s)
+  doomed.signal(:kill)
+  wait(1s)
+}
+
+fn deny(take paths: List<Text>) {
+  main_host().edit_disk(disk => { disk.denied = paths })
+}
+
+test "a log that can't be written hides neither a later change nor a phone call" {
+  with_desk(() => {
+    abandon_at_coach("tour")
+    abandon_at_coach("solo")
+    write_file("trio", json.encode(sample_plan("trio", ["Ed"])))
+    Suppliers.troubles["run trio/meal"] = :refuses
+    expect rebook("run trio").exit_code == 3
+    write_file("duet", json.encode(sample_plan("duet", ["Ana", "Di"])))
+    deny(["desk/logs/tour.log"])
+
+    work = """
+      tour: taking over at coach
+      solo: taking over at coach
+      solo: coach: done
+      solo: turning back: its owner left it before the point of no return
+      solo: coach: undone
+
+      """
+    statuses = """
+      tour: unsettled (at coach)
+      solo: undone (its owner left it before the point of no return)
+
+      """
+    command = each("report", "settle", "run duet")
+    ran = rebook(command)
+    shown = rebook("report --as-is").stdout
+    stdout = match command {
+      "report" => "{work}{statuses}{shown}"
+      "settle" => "{work}trio: taking over at meal\n{statuses}"
+        + "trio: needs a phone call (meal: its command exited with 1)\n"
+      else => "duet: waiting for tour, which has reserved Ana\n"
+        + "duet: waiting for solo, which has reserved Di\n{work}{statuses}"
+        + "duet: not started, since its musicians are still reserved\n"
+    }
+
+    stderr = "rebook: desk/logs/tour.log: access is denied\n"
+    expect ran == CommandResult { exit_code: 5, stdout, stderr }
+    expect shown.contains("Ana (reserved by tour)") and shown.contains("trio, meal: call 555 0100")
+    expect read_file("desk/changes/duet.json") is none
   })
 }
 
