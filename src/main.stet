@@ -158,6 +158,11 @@ fn print_report(desk: Desk, as_is: Bool) -> Outcome {
       and (result == :needs_call) == shown.any(each => each.problem is not none)
   }
 
+  // If the records can be read, nothing keeps it from printing them.
+  claim if fails {
+    Desk.changes failed _ or Desk.read failed _ or report.print failed _
+  }
+
   if not as_is {
     _ = settle_changes(
       desk,

@@ -637,6 +637,83 @@ test "a log that can't be written hides neither a later change nor a phone call"
   })
 }
 
+// A change is abandoned or waiting for a call, and perhaps one of its own files can't be opened.
+data Leftover { needs_call: Bool, unusable: OwnFile? }
+type Leftovers = List<Leftover> where 1 <= it.size <= 4
+type OwnFile = log | owners_lock | commands_lock
+type Sweep = report | settle | run
+
+fn OwnFile.path(self, id: Str) -> Text {
+  match self {
+    :log => "desk/logs/{id}.log"
+    :owners_lock => "desk/owners/{id}"
+    :commands_lock => "desk/owners/{id}.command"
+  }
+}
+
+test "whichever changes can't be worked on, the rest are settled and every call is shown" (
+  leftovers: Leftovers,
+  sweep: Sweep,
+) {
+  with_desk(() => {
+    var musicians = List<Label>(), denied = List<Text>(), records = List<Text?>()
+    for at, leftover in leftovers {
+      id: Id = "c{at}"
+      musicians.push("m{at}")
+      write_file(id, json.encode(sample_plan(id, ["m{at}"])))
+      if leftover.needs_call {
+        Suppliers.troubles["run {id}/meal"] = :refuses
+        expect rebook("run {id}").exit_code == 3
+      } else {
+        abandon_at_coach(id)
+      }
+
+      if leftover.unusable is some(file) { denied.push(file.path(id)) }
+      records.push(read_file("desk/changes/{id}.json"))
+    }
+
+    deny(denied)
+    write_file("tutti", json.encode(sample_plan("tutti", musicians)))
+    ran = rebook(if sweep == :run { "run tutti" } else { sweep.name })
+
+    var complaints = ""
+    for at, leftover in leftovers {
+      id = "c{at}"
+      if leftover.unusable is some(file) and not (leftover.needs_call and sweep == :report) {
+        complaints.add("rebook: {file.path(id)}: access is denied\n")
+      }
+
+      is_left = leftover.needs_call or leftover.unusable is not none
+      status = if leftover.needs_call {
+        "needs a phone call"
+      } else if is_left {
+        "unsettled"
+      } else {
+        "undone"
+      }
+
+      expect ran.stdout.contains("{id}: {status} (")
+      expect Suppliers.booked.has("{id}/coach") == is_left
+      expect (read_file("desk/changes/{id}.json") == records[at]) == is_left
+      if sweep == :report {
+        expect ran.stdout.contains("m{at} (reserved by {id})") == is_left
+        expect ran.stdout.contains("{id}, meal: call") == leftover.needs_call
+      }
+    }
+
+    expected_code = match sweep {
+      _ if not complaints.is_empty() => 5
+      _ if not leftovers.any(leftover => leftover.needs_call) => 0
+      :run => 4
+      :report | :settle => 3
+    }
+
+    expect ran.stderr == complaints and ran.exit_code == expected_code
+    expect (read_file("desk/changes/tutti.json") is not none)
+      == (sweep == :run and expected_code == 0)
+  })
+}
+
 test "the report first settles an abandoned change, unless it's told only to look" {
   with_desk(() => {
     start_tour_until("run tour/freight", :acts_and_hangs).signal(:kill)

@@ -22,6 +22,13 @@ pub fn settle(
   if_stuck: IfStuck,
   wait: Duration = 0s,
 ) -> List<Change> {
+  // Only a record that can't be read stops it. Whatever else goes wrong, every change gets its
+  // turn.
+  claim if fails { Desk.read failed _ }
+  claim if succeeds {
+    every each in changes { each.is_settled() or Desk.take_over(id: each.plan.id) called }
+  }
+
   began = Clock.monotonic()
   var owned = changes.filter(each => not each.is_settled())
   loop {
