@@ -14,8 +14,7 @@
 - Should a desk have to be set up by a command? Today any folder that exists becomes one, so a wrong
   path or an unmounted share is a second desk, with nobody's claims in it.
 - Should rebook defend its own files? Today, removing one from `owners/` lets a living owner's change
-  be undone under it, and the report can then be wrong. A log that can't be written stops `settle` and
-  `report` before the later changes, which `settle CHANGE` still reaches.
+  be undone under it, and the report can then be wrong.
 - Should `--wait` cover the desk's own lock? Taken as no, so a rebook that's suspended just as it lists
   the records holds everyone up until it's resumed or killed.
 
@@ -30,6 +29,8 @@
 7. The report never shows a doubtful arrangement as certain, and leaves out no phone call.
 8. While a step waits for a phone call, its command and its undo are only run by `confirm`, or by a
    `settle` that names its change.
+9. A change that can't be worked on keeps its musicians reserved, and never keeps another change from
+   being settled or a phone call from being reported.
 
 ## Other rules
 - A step is checked before its first run too. If it's in place already, it's skipped and never undone,
@@ -53,6 +54,10 @@
   timeout it gets SIGTERM, and SIGKILL two seconds later.
 - If rebook's helper process is killed as well, as by `kill -9 $(pidof rebook)`, the command runs on,
   and its change stays locked until it ends. Nothing then kills what it leaves running.
+- A change also can't be worked on if its files in `owners/` can't be opened, or its record can't be
+  saved. It keeps what was saved before the trouble, such as that it has turned back.
+- `run` of such a change's own file prints its status line and exits with 5. For its first owner and
+  for `confirm`, the trouble ends the command, with 5 and no status line.
 - A damaged record stops `run`, `report` and a plain `settle`, since it could be a claim on anyone.
 - An arrangement's `from` is only shown if no earlier change says what the traveler had, and no
   earlier step of its own change is of the same kind.

@@ -23,8 +23,13 @@ Build it with `stet build`, and then, from this folder:
 | `confirm CHANGE STEP in-place` or `not-in-place` | Records what a phone call found, and carries on |
 
 It exits with 0 if all is well, 1 if `run`'s change was undone, 2 for a bad request, 3 if a phone call
-is needed, 4 if musicians are still reserved, and 5 if the desk can't be used or a command can't be
-stopped.
+is needed, 4 if musicians are still reserved, and 5 if the desk can't be used or a change can't be
+worked on, even if a call is needed too.
+
+A change can't be worked on if its log can't be written, say, or one of its commands can't be stopped.
+Whoever is taking it over names the trouble on standard error, and leaves it as it's recorded, with its
+musicians reserved. The other changes are still settled and the report is still printed, but `run`
+starts nothing.
 
 While a step waits for a phone call, only `confirm` and `settle CHANGE` run its command or its undo.
 **`settle CHANGE` is for when nobody is making the call**, or both could book it. `run` and a plain
@@ -76,11 +81,15 @@ Proved, of sharing the desk:
 - A change is only admitted if none of the unsettled records that were read shares a musician with it.
   Every record in the listing is read, after the desk's lock has been taken.
 - Whoever takes over goes by the record as it's read after taking the change's lock.
+- Settling only stops early if a record can't be read. Otherwise it tries to take over each unsettled
+  change that it was given, and the command exits with 5 if one couldn't be worked on. That this
+  change keeps its musicians, and what's printed about it, are only tested.
 - Whether two names are the same, which files are listed and locked, and that the locks keep others
   out, are only tested. So it's only tested that a dead owner's commands are gone before a takeover.
 
 Proved, of the report:
 - It never retries a change that's waiting for a phone call, and with `--as-is` it works on none.
+- It only fails if the records can't be listed or read, or it can't be printed.
 - What it prints has every change's phone call, if its record needs one, with the step and whom to call.
   The rest of the call's wording is only tested.
 - If a change is at a step whose command or undo has been begun, or that needs a call, that

@@ -1,8 +1,8 @@
 // rebook: the command line, and what each command exits with.
 import cli
 import io
-import system
 import ./change { Change }
+import ./complaint
 import ./desk { Damaged, Desk }
 import ./plan { Id, Plan }
 import ./recovery { IfStuck }
@@ -77,25 +77,30 @@ fn run_change(desk: Desk, wanted: Plan, wait: Duration) -> Outcome {
         worker.work_on(desk, hold, edit mine, :owner)
         return conclude(mine)
       }
-      :known(earlier) if earlier.plan == wanted =>
-        return conclude(recovery.settle(desk, [earlier], :check, time_left)[0])
+      :known(earlier) if earlier.plan == wanted => {
+        settlement = recovery.settle(desk, [earlier], :check, time_left)
+        outcome = conclude(settlement.changes[0])
+        return if settlement.had_trouble { :broken } else { outcome }
+      }
       :known(_) => fail Refusal { message: "the id {wanted.id} belongs to another change" }
-      :blocked(blockers) => if not make_way(desk, wanted, blockers, time_left) {
+      :blocked(blockers) => {
+        outcome = make_way(desk, wanted, blockers, time_left)
+        if outcome == :ok { continue }
         Console.print("{wanted.id}: not started, since its musicians are still reserved")
-        return :reserved
+        return if outcome == :broken { :broken } else { :reserved }
       }
     }
   }
 }
 
-// Returns whether all of the changes in its way are now settled.
-fn make_way(desk: Desk, wanted: Plan, blockers: [Change], wait: Duration) -> Bool {
+// Returns :ok if all of the changes in its way are now settled.
+fn make_way(desk: Desk, wanted: Plan, blockers: [Change], wait: Duration) -> Outcome {
   for blocker in blockers {
     names = blocker.reserves(wanted.musicians).join(", ")
     Console.print("{wanted.id}: waiting for {blocker.plan.id}, which has reserved {names}")
   }
 
-  settle_changes(desk, blockers, :check, wait) == :ok
+  settle_changes(desk, blockers, :check, wait)
 }
 
 fn settle_changes(
@@ -104,9 +109,9 @@ fn settle_changes(
   if_stuck: IfStuck,
   wait: Duration = 0s,
 ) -> Outcome {
-  latest = recovery.settle(desk, changes, if_stuck, wait)
-  for each in latest { Console.print("{each.plan.id}: {each.status()}") }
-  overall_outcome(latest)
+  settlement = recovery.settle(desk, changes, if_stuck, wait)
+  for each in settlement.changes { Console.print("{each.plan.id}: {each.status()}") }
+  if settlement.had_trouble { :broken } else { overall_outcome(settlement.changes) }
 }
 
 // The caller names the step, so that a late or repeated answer isn't taken for another step's.
@@ -147,7 +152,7 @@ fn print_report(desk: Desk, as_is: Bool) -> Outcome {
   claim before worker.work_on(_, _, change, _) { change.problem is none and not as_is }
 
   // It shows every change as it stands after any settling, and the exit code tells of any call to
-  // make.
+  // make, unless a change couldn't be worked on.
   claim before report.print(shown) { last Desk.changes returned latest and shown == latest }
   claim before report.print(_) {
     after settle_changes(_, _, _, _) returned _ { Desk.changes called }
@@ -155,7 +160,8 @@ fn print_report(desk: Desk, as_is: Bool) -> Outcome {
 
   claim if succeeds {
     last report.print(shown) returned _
-      and (result == :needs_call) == shown.any(each => each.problem is not none)
+      and (result == :needs_call)
+        == (result != :broken and shown.any(each => each.problem is not none))
   }
 
   // If the records can be read, nothing keeps it from printing them.
@@ -163,17 +169,15 @@ fn print_report(desk: Desk, as_is: Bool) -> Outcome {
     Desk.changes failed _ or Desk.read failed _ or report.print failed _
   }
 
+  var had_trouble = false
   if not as_is {
-    _ = settle_changes(
-      desk,
-      desk.changes().filter(each => not each.is_settled() and each.problem is none),
-      :leave,
-    )
+    open = desk.changes().filter(each => not each.is_settled() and each.problem is none)
+    had_trouble = settle_changes(desk, open, :leave) == :broken
   }
 
   changes = desk.changes()
   report.print(changes)
-  overall_outcome(changes)
+  if had_trouble { :broken } else { overall_outcome(changes) }
 }
 
 fn overall_outcome(changes: [Change]) -> Outcome {
@@ -214,6 +218,9 @@ fn perform(options: Options) -> Outcome {
     if options.command is :confirm(named, _, _) | :settle(some(named)) { id == named }
   }
 
+  // It tells of a change that couldn't be worked on, whatever else it has to tell.
+  claim if succeeds { (result == :broken) == recovery.try_to_settle failed _ }
+
   desk = Desk.open(options.desk.path())
   match options.command {
     :run(file, run) => run_change(desk, read_plan(file), run.wait else forever)
@@ -226,7 +233,8 @@ fn perform(options: Options) -> Outcome {
 }
 
 fn complain(outcome: Outcome, message: Str) -> u8 {
-  io.report(outcome.code, "rebook: {system.unquoted_line(message)}")
+  complaint.print(message)
+  outcome.code
 }
 
 fn main() -> u8 {
@@ -236,8 +244,7 @@ fn main() -> u8 {
       Refusal(refusal) => complain(:refused, refusal.message)
       io.Error(failure) => complain(:broken, failure.unquoted())
       Damaged(record) => complain(:broken, "changes/{record.id}.json is damaged: {record.reason}")
-      shell.Unstoppable(command) =>
-        complain(:broken, "a command of {command.id} can't be stopped, so settle it later")
+      shell.Unstoppable(command) => complain(:broken, command.describe())
     }
   }
 

@@ -637,6 +637,33 @@ test "a log that can't be written hides neither a later change nor a phone call"
   })
 }
 
+test "a change that can't be worked on is left as it is, whoever names it" {
+  with_desk(() => {
+    abandon_at_coach("tour")
+    deny(["desk/logs/tour.log"])
+    expect rebook(each("run tour", "settle tour")) == CommandResult {
+      exit_code: 5,
+      stdout: "tour: taking over at coach\ntour: unsettled (at coach)\n",
+      stderr: "rebook: desk/logs/tour.log: access is denied\n",
+    }
+
+    deny([])
+    expect rebook("run gala").exit_code == 0 and not Suppliers.booked.has("tour/coach")
+  })
+}
+
+test "a record that's damaged while others are being settled still stops the rest" {
+  with_desk(() => {
+    for id in ["tour", "solo"] { abandon_at_coach(id) }
+    Suppliers.troubles["undo tour/coach"] = :acts_and_hangs
+    process = start_command("--desk desk {each("settle", "report")}")
+    wait(10s)
+    write_file("desk/changes/solo.json", "[]")
+    expect process.wait_for_exit(1h) == 5 and process.stdout().ends_with("tour: coach: undone\n")
+    expect process.stderr().starts_with("rebook: changes/solo.json is damaged")
+  })
+}
+
 // A change is abandoned or waiting for a call, and perhaps one of its own files can't be opened.
 data Leftover { needs_call: Bool, unusable: OwnFile? }
 type Leftovers = List<Leftover> where 1 <= it.size <= 4

@@ -1,7 +1,9 @@
 // Settles other people's changes, as their owners die or let go.
+import io
 import tasks
 import ./change { Change }
-import ./desk { Desk }
+import ./complaint
+import ./desk { Damaged, Desk }
 import ./shell
 import ./worker
 
@@ -14,31 +16,55 @@ const poll_interval = 25ms
 // way, so `retry` is only for a change that the user has named.
 pub type IfStuck = retry | check | leave
 
+pub data Settlement {
+  changes: List<Change>,
+  had_trouble: Bool,  // One of them couldn't be worked on, as standard error has been told.
+}
+
 // Works once on each of these changes whose owner is gone within `wait`, and returns them all as
 // they then stand. It watches them together, so that a slow owner doesn't hide a dead one.
-pub fn settle(
-  desk: Desk,
-  changes: [Change],
-  if_stuck: IfStuck,
-  wait: Duration = 0s,
-) -> List<Change> {
+pub fn settle(desk: Desk, changes: [Change], if_stuck: IfStuck, wait: Duration = 0s) -> Settlement {
   // Only a record that can't be read stops it. Whatever else goes wrong, every change gets its
   // turn.
   claim if fails { Desk.read failed _ }
   claim if succeeds {
-    every each in changes { each.is_settled() or Desk.take_over(id: each.plan.id) called }
+    every each in changes { each.is_settled() or had_its_turn(each) }
   }
 
+  claim if succeeds { result.had_trouble == try_to_settle failed _ }
+
   began = Clock.monotonic()
-  var owned = changes.filter(each => not each.is_settled())
+  var owned = changes.filter(each => not each.is_settled()), had_trouble = false
   loop {
-    owned = owned.filter(each => not try_to_settle(desk, each, if_stuck))
+    invariant every each in changes { each.is_settled() or owned.has(each) or had_its_turn(each) }
+
+    var still_owned = List<Change>()
+    for count, each in owned {
+      invariant every earlier in owned[..count] { had_its_turn(earlier) }
+
+      is_done = try_to_settle(desk, each, if_stuck) catch e {
+        match e {
+          Damaged(record) => fail record
+          io.Error(failure) => complaint.print(failure.unquoted())
+          shell.Unstoppable(command) => complaint.print(command.describe())
+        }
+
+        had_trouble = true
+        continue
+      }
+
+      if not is_done { still_owned.push(each) }
+    }
+
+    owned = still_owned
     if owned.is_empty() or Clock.monotonic() - began >= max(wait, shortest_wait) { break }
     if tasks.sleep(poll_interval) is not :woke { break }
   }
 
-  changes.map(each => desk.read(each.plan.id))
+  Settlement { changes: changes.map(each => desk.read(each.plan.id)), had_trouble }
 }
+
+spec fn had_its_turn(change: Change) -> Bool { Desk.take_over(id: change.plan.id) called }
 
 // Returns false if somebody is still working on it.
 fn try_to_settle(desk: Desk, seen: Change, if_stuck: IfStuck) -> Bool {

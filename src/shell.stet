@@ -13,6 +13,10 @@ pub type Ending = exited(Int) | killed(Int) | timed_out | wanted_terminal | brok
 // A command may still be running, so it's too soon to check its step.
 pub data Unstoppable { id: Text }
 
+pub fn Unstoppable.describe(self) -> Text {
+  "a command of {@id} can't be stopped, so settle it later"
+}
+
 // A script that crashes usually exits with 1, so that mustn't mean "not in place".
 pub table finding_of(ending: Ending) -> Finding {
   :exited(0) => :in_place
