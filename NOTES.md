@@ -1,22 +1,7 @@
 # Notes
 
 ## Open questions
-- Does printing the report count as "meeting" a dead owner's claim? Taken as yes: `report` settles
-  abandoned changes first, and `report --as-is` only looks.
-- Is a change with no irreversible step undone if its owner dies in the last step, and the check
-  finds that step in place? Taken as no: nothing is left to do, so it's finished.
-- The spec gives no form for a check's answer. It's an exit code, and "not in place" is 3 and not 1,
-  because a check that crashes usually exits with 1, and that mustn't cause a second booking.
-- Should the desk have a roster? Without one, a misspelled name is another musician, who isn't
-  reserved, and "Li Na" and "Lina" are one, who share a row in the report.
-- Can a traveler have two arrangements of a kind, such as hotels in Vienna and Graz? Taken as no: the
-  report shows only the later one, unless their kinds differ.
-- Should a desk have to be set up by a command? Today any folder that exists becomes one, so a wrong
-  path or an unmounted share is a second desk, with nobody's claims in it.
-- Should rebook defend its own files? Today, removing one from `owners/` lets a living owner's change
-  be undone under it, and the report can then be wrong.
-- Should `--wait` cover the desk's own lock? Taken as no, so a rebook that's suspended just as it lists
-  the records holds everyone up until it's resumed or killed.
+None.
 
 ## Rules that must always hold
 1. A change that's past its irreversible step is only ever carried forward.
@@ -41,7 +26,8 @@
   does, the step needs a phone call, to have it canceled.
 - A check that can't tell needs a phone call, unless the step wasn't begun and the change can turn back.
 - A failed undo, or a failed step past the irreversible one, needs a phone call. Each `settle CHANGE`
-  tries it once more.
+  tries it once more. Once that try has begun, the step isn't waiting any longer, so if it's cut
+  short, anyone checks and repeats it like any interrupted step.
 - When `run` or a plain `settle` holds back from a waiting step's command or undo, the step keeps its
   reason. That's still replaced if its check can't tell, or denies a success that was reported.
 - `run` waits without limit for a living owner, even a suspended one, and waiters aren't served in

@@ -2,7 +2,8 @@
 
 Runs an orchestra's multistep travel changes on Linux, keeping the musicians reserved in a shared
 folder, the *desk*. If a change's owner dies, whoever meets its claim settles it first: forward if
-it's past its irreversible step, and otherwise undone in reverse order.
+it's past its irreversible step, and otherwise undone in reverse order. A change with every step in
+place is finished, even if it has no irreversible step and its owner died in the last one.
 
 ## Try it
 Build it with `stet build`, and then, from this folder:
@@ -19,7 +20,7 @@ Build it with `stet build`, and then, from this folder:
 | `run FILE [--wait 5m]` | Settles or waits for the changes that have its musicians, and then carries this one out |
 | `settle` | Finishes or undoes the changes that have no owner |
 | `settle CHANGE` | Does that for one change, and tries a step that's waiting for a phone call again |
-| `report [--as-is]` | Settles abandoned changes, and shows each traveler's arrangements and the calls to make |
+| `report [--as-is]` | Settles abandoned changes first, and shows each traveler's arrangements and the calls to make. With `--as-is` it only looks |
 | `confirm CHANGE STEP in-place` or `not-in-place` | Records what a phone call found, and carries on |
 
 It exits with 0 if all is well, 1 if `run`'s change was undone, 2 for a bad request, 3 if a phone call
@@ -43,20 +44,35 @@ its `steps`. A step has:
 | Field | |
 |-|-|
 | `name`, `run` | Its name, and the command that makes it |
-| `check` | A command that exits with **0 if the step is in place, and 3 if it isn't**. Anything else means that it can't tell, which is the right answer for a booking that's partial or pending |
+| `check` | A command that exits with **0 if the step is in place, and 3 if it isn't**. Anything else, even 1, means that it can't tell, which is the right answer for a booking that's partial or pending |
 | `undo` or `"irreversible": true` | How to take it back. Steps after an irreversible one need neither |
 | `arrangement` | Optional, for the report: its `kind`, what it changes `to`, and optionally what `from` |
 | `musicians` | Optional: it's only for these of the change's musicians |
 | `phone`, `timeout_seconds` | Optional: whom to call, and how long each of its commands may take |
 
+There's no roster, so **a misspelled name is another musician**, and the real one isn't reserved. Case
+and spacing don't count, so two people such as Li Na and Lina need something added to tell them apart,
+as in "Lina (oboe)".
+
+A traveler has one arrangement of each `kind`, and the report shows the latest. To see two hotels, give
+them different kinds, such as "Vienna hotel" and "Graz hotel".
+
 Commands are shell lines. They run in the desk, with no input, and with `REBOOK_CHANGE`, `REBOOK_STEP`
 and `REBOOK_MUSICIANS` (one on each line) set. What they print goes to the desk's `logs/ID.log`. One
 that prompts at the terminal, as for a password, is ended and counts as failed.
 
-Make the desk yourself, on a disk that has `flock`. For several users, make it a setgid folder of their
-group, and use `umask 002`. Commands run as whoever is settling the change, so **anyone who can write
-to the desk can run commands as the other assistants**. Never remove a file from its `owners/`: a dead
-owner's lock frees itself, and removing a living one's lets two assistants work on one change.
+## The desk
+Make the desk yourself, on a disk that has `flock`. Any folder that exists is taken as a desk, so a wrong
+one is a second desk, with nobody's claims in it. **Use a folder inside the share**, and not the place
+where it's mounted, so that an unmounted share is refused.
+
+For several users, make it a setgid folder of their group, and use `umask 002`. Commands run as whoever
+is settling the change, so **anyone who can write to the desk can run commands as the other
+assistants**. Never remove a file from its `owners/`: a dead owner's lock frees itself, and removing a
+living one's lets two assistants work on one change, after which the report can be wrong.
+
+`--wait` doesn't cover the desk's own lock. A rebook that's suspended just as it lists or saves the
+records holds everyone up until it's resumed or killed.
 
 ## How sure it is
 Proved, of finishing and undoing:
@@ -82,7 +98,7 @@ Proved, of sharing the desk:
   Every record in the listing is read, after the desk's lock has been taken.
 - Whoever takes over goes by the record as it's read after taking the change's lock.
 - Settling only stops early if a record can't be read. Otherwise it tries to take over each unsettled
-  change that it was given, and the command exits with 5 if one couldn't be worked on. That this
+  change that it was given, and the command counts as failed if one couldn't be worked on. That this
   change keeps its musicians, and what's printed about it, are only tested.
 - Whether two names are the same, which files are listed and locked, and that the locks keep others
   out, are only tested. So it's only tested that a dead owner's commands are gone before a takeover.
