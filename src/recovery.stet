@@ -33,6 +33,10 @@ pub fn settle(desk: Desk, changes: [Change], if_stuck: IfStuck, wait: Duration =
 
   claim if succeeds { result.had_trouble == try_to_settle failed _ }
 
+  // A step that's waiting for a call is only run or undone if the caller asks for that.
+  claim before shell.run_step(_, now) { if_stuck == :retry or needed_no_call(now) }
+  claim before shell.undo_step(_, now) { if_stuck == :retry or needed_no_call(now) }
+
   began = Clock.monotonic()
   var owned = changes.filter(each => not each.is_settled()), had_trouble = false
   loop {
