@@ -383,11 +383,20 @@ fn expect_truthful_report() {
   }
 }
 
+// A fault may have left a change waiting for a call that nobody is making. One more try settles it.
+fn retry_stuck_changes() {
+  shown = rebook("report --as-is").stdout
+  for id in ["tour", "gala"] {
+    if shown.contains("{id}: needs a phone call") { expect rebook("settle {id}").exit_code == 0 }
+  }
+}
+
 test "whatever happens to an owner, its change can be settled" (is_freight_refused: Bool) {
   with_desk(() => {
     if is_freight_refused { Suppliers.troubles["run tour/freight"] = :refuses }
     ran = simulate(() => rebook("run tour"))
     expect_truthful_report()
+    retry_stuck_changes()
     expect rebook("run gala").exit_code == 0
     expect_all_settled(["tour", "gala"])
     if ran.exit_code is 0 | 1 {
@@ -401,6 +410,7 @@ test "whatever happens to a successor, the change can still be settled" (has_fre
     start_tour_until("run tour/freight", if has_freight_left { :acts_and_hangs } else { :hangs })
       .signal(:kill)
     _ = simulate(() => rebook("run gala"))
+    retry_stuck_changes()
     expect_all_settled(["tour", "gala"])
     expect Suppliers.booked.has("tour/coach") == has_freight_left
   })
