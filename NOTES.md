@@ -1,14 +1,17 @@
 # Notes
 
 ## Open questions
-None.
+- Should a `from` be believed if it names a booking that was taken back, but its change only began
+  afterward? Its file may be older than the `undo`, so for now it isn't. If the booking was made again
+  by hand, the report says "nothing on record" until a change makes it or finds it in place.
 
 ## Rules that must always hold
 1. A change that's past its irreversible step is only ever carried forward.
-2. Any other change that fails or loses its owner is undone, last step first, and only the steps
-   that it made itself.
+2. Any other change that fails, loses its owner or is taken back is undone, last step first, and only
+   the steps that it made itself.
 3. Nothing is booked or canceled twice: a step is checked before its command is run or repeated.
-4. No musician enters a second change while the first is unsettled.
+4. No musician enters a second change while the first is unsettled, and a change that's being taken
+   back is unsettled again.
 5. Whenever an owner dies, anyone can settle its change: each command is on record before it starts.
 6. Nobody takes over a change while its owner, or any command that it started, is still running.
 7. The report never shows a doubtful arrangement as certain, and leaves out no phone call.
@@ -16,6 +19,11 @@ None.
    `settle` that names its change.
 9. A change that can't be worked on keeps its musicians reserved, and never keeps another change from
    being settled or a phone call from being reported.
+10. A change is never taken back from under one that rests on it, even if that one runs at the same
+    moment as `undo`.
+11. Once a change is called off, no further step's command is begun, unless it's past its
+    irreversible step.
+12. The report never goes on showing a booking that was taken back.
 
 ## Other rules
 - A step is checked before its first run too. If it's in place already, it's skipped and never undone,
@@ -30,8 +38,9 @@ None.
   short, anyone checks and repeats it like any interrupted step.
 - When `run` or a plain `settle` holds back from a waiting step's command or undo, the step keeps its
   reason. That's still replaced if its check can't tell, or denies a success that was reported.
-- `run` waits without limit for a living owner, even a suspended one, and waiters aren't served in
-  order. It gives up, with nothing started, if a change in its way needs a phone call.
+- `run` and `undo` wait without limit for a living owner, even a suspended one, and waiters aren't
+  served in order. They give up, with nothing started, if a change in their way needs a phone call. If
+  one finishes and is taken back while they wait, they wait for that too.
 - An id is used once. Running the same file again settles that change or says how it ended, so an
   undone change needs a new id to be tried again.
 - Names are the same if they differ only in case, spacing, invisible characters or the kind of
@@ -42,9 +51,21 @@ None.
   and its change stays locked until it ends. Nothing then kills what it leaves running.
 - A change also can't be worked on if its files in `owners/` can't be opened, or its record can't be
   saved. It keeps what was saved before the trouble, such as that it has turned back.
-- `run` of such a change's own file prints its status line and exits with 5. For its first owner and
-  for `confirm`, the trouble ends the command, with 5 and no status line.
-- A damaged record stops `run`, `report` and a plain `settle`, since it could be a claim on anyone.
+- `run` of such a change's own file prints its status line and exits with 5, and so does an `undo` that
+  calls it off. For its first owner, for `confirm` and for an `undo` that's taking it back, the trouble
+  ends the command, with 5 and no status line.
+- A damaged record stops `run`, `undo`, `report` and a plain `settle`, since it could be a claim on
+  anyone.
 - An arrangement's `from` is only shown if no earlier change says what the traveler had, and no
   earlier step of its own change is of the same kind.
 - A traveler has one row for each kind, and it's marked UNCONFIRMED if any step of that kind is in doubt.
+- An owner whose change is called off doesn't check the next step either. If a check that was under way
+  finds its step in place, that counts as usual, even for the irreversible step.
+- A called-off change only gets the reason `taken back on request` from its living owner. If that has
+  died, or the step that it had begun fails, the reason is the usual one.
+- A refusal that arises while `undo` settles or waits comes before exit codes 3, 4 and 5.
+- If somebody still has a finished change's lock, `undo` waits for it. If `--wait` runs out, it says
+  that somebody is working on it, and exits with 4.
+- Taking back a step with no arrangement changes no row of the report.
+- A step that a taken-back change found in place is still shown, unless an earlier step of that change
+  had made the same arrangement.
