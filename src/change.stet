@@ -74,6 +74,9 @@ pub fn Change.is_settled(self) -> Bool {
   @position() is none
 }
 
+pub fn Change.is_finished(self) -> Bool { @is_settled() and not @is_unwinding }
+pub fn Change.is_undone(self) -> Bool { @is_settled() and @is_unwinding }
+
 // Whether the step at this position is waiting for a phone call.
 pub spec fn Change.is_awaiting_call(self, at: Int?) -> Bool {
   @problem is not none and @position() == at

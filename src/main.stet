@@ -2,7 +2,7 @@
 import cli
 import io
 import ./change { Change }
-import ./complaint
+import ./complaint { Refusal }
 import ./desk { Damaged, Desk }
 import ./plan { Id, Plan }
 import ./recovery { IfStuck }
@@ -52,9 +52,6 @@ table Outcome | code: u8 {
   reserved    | 4
   broken      | 5
 }
-
-// The request was wrong, and nothing was done about it.
-data Refusal { message: Text }
 
 fn read_plan(file: cli.File) -> Plan {
   source = io.read(file.path()) catch e { fail Refusal { message: e.unquoted() } }

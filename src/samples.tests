@@ -26,3 +26,8 @@ pub fn sample_plan(id: Id = "tour", take musicians: List<Label> = ["Ana"]) -> Pl
 
   Plan { id, musicians, steps }
 }
+
+// Just the two steps that can be undone.
+pub fn reversible_plan(id: Id = "tour", take musicians: List<Label> = ["Ana"]) -> Plan {
+  Plan { id, musicians, steps: [sample_step(id, "coach"), sample_step(id, "hotel")] }
+}
