@@ -24,6 +24,10 @@ pub type Change {
   pub readonly setback: Text = "",  // Why it's unwinding.
   pub readonly attempt: Attempt = :untouched,
   pub readonly problem: Text? = none,  // Why the current step needs a phone call.
+
+  // If it was taken back on request, the number of the last change that could have met its
+  // bookings.
+  pub readonly taken_back_after: Int? = none,
 }
   claim @passed.size <= @plan.steps.size
 
@@ -160,6 +164,13 @@ pub fn Change.turn_back(edit self, take setback: Text) {
 
   (@is_unwinding, @setback) = (true, setback)
   (@attempt, @problem) = (:untouched, none)
+}
+
+pub fn Change.take_back(edit self, after: Int) {
+  proved require not @is_committed()
+
+  @turn_back("taken back on request")
+  @taken_back_after = after
 }
 
 // Whether someone other than the owner has to turn it back, and not begin its next step.

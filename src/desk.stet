@@ -12,7 +12,8 @@
 import io
 import json
 import ./change { Change }
-import ./plan { Id, Plan, in_both }
+import ./plan { Id, Label, Plan, in_both }
+import ./undoable
 
 pub type Desk { folder: Path }
 
@@ -31,6 +32,13 @@ pub type Admission =
   | admitted(Hold, Change)
   | known(Change)          // Its id has been used before.
   | blocked(List<Change>)  // These have claimed some of its musicians.
+
+pub type Reversal =
+  | begun(Hold, Change)  // It has its musicians again, and has turned back.
+  | unsettled(Change)
+  | undone(Change)
+  | blocked(Plan, List<Change>)  // These have claimed some of its musicians.
+  | held                         // It's finished, but somebody still has its lock.
 
 // The folder has to exist, or a typing mistake would make a second desk, with nobody's claims in
 // it.
@@ -66,7 +74,7 @@ pub fn Desk.admit(self, plan: Plan) -> Admission {
   lock = @lock(shared: false)
   changes = @read_all()
   if changes.first_where(other => other.plan.id == plan.id) is some(known) { return :known(known) }
-  blockers = changes.filter(other => not other.reserves(plan.musicians).is_empty())
+  blockers = claims_on(changes, plan.musicians)
   if not blockers.is_empty() { return :blocked(blockers) }
 
   // The hold comes first, so that a record never seems abandoned while its owner lives. The wait is
@@ -77,10 +85,39 @@ pub fn Desk.admit(self, plan: Plan) -> Admission {
   :admitted(hold, change)
 }
 
+fn claims_on(changes: [Change], musicians: [Label]) -> List<Change> {
+  changes.filter(other => not other.reserves(musicians).is_empty())
+}
+
 fn next_number(changes: [Change]) -> Int {
   newest = changes.last() else return 1
   newest.number.checked_add(1)
     else fail Damaged { id: newest.plan.id, reason: "its number is too large" }
+}
+
+// Turns a finished change back, which claims its musicians again, if they're all free. That's under
+// the same lock as the look at what rests on it, so no change can slip in between.
+pub fn Desk.take_back(self, id: Id) -> Reversal {
+  lock = @lock(shared: false)
+  changes = @read_all()
+  seen = undoable.find(changes, id)
+  if seen.is_undone() { return :undone(seen) }
+  if not seen.is_settled() { return :unsettled(seen) }
+  blockers = claims_on(changes, seen.plan.musicians)
+  if not blockers.is_empty() { return :blocked(seen.plan, blockers) }
+
+  (hold, found) = @take_over(id) else return :held
+  if found != seen { return :held }
+  var change = copy found
+  change.take_back(after: changes[changes.size - 1].number)
+  hold.write(change, lock)
+  :begun(hold, change)
+}
+
+// Returns false if somebody still has the change's lock after this long.
+pub fn Desk.wait_for_release(self, id: Id, wait: Duration) -> Bool {
+  _hold = @hold(id, wait) catch io.Error { reason: :busy, .. } { return false }
+  true
 }
 
 // Takes over a change, unless its owner or one of its commands is alive. The record is read after

@@ -1,6 +1,6 @@
 import system { FakeDisk }
 import tasks
-import ./samples { sample_plan }
+import ./samples { reversible_plan, sample_plan }
 
 with Fs, Disk, FileInfo, FileControl = FakeDisk.new()
 
@@ -56,4 +56,16 @@ test "records aren't listed while one is being saved" {
   } else {
     desk.save(hold, change)
   }) fails io.Error { reason: :busy, .. }
+}
+
+test "a finished change isn't taken back until its owner has let go" {
+  desk = new_desk()
+  if desk.admit(reversible_plan()) is :admitted(hold, admitted) {
+    var change = copy admitted
+    while not change.is_settled() { change.move_on() }
+    desk.save(hold, change)
+    expect desk.take_back("tour") is :held and not desk.wait_for_release("tour", 1s)
+  }
+
+  expect desk.wait_for_release("tour", 1s) and desk.take_back("tour") is :begun(_, _)
 }

@@ -8,6 +8,7 @@ import ./plan { Id, Plan }
 import ./recovery { IfStuck }
 import ./report
 import ./shell
+import ./undoable
 import ./worker
 
 // Every command that a change supplies goes through the function that has the rules for them.
@@ -27,14 +28,15 @@ data Options {
 }
 
 type Action =
-  | run(file: cli.File, Run)  // claim a change's musicians, and carry it out
+  | run(file: cli.File, Patience)  // claim a change's musicians, and carry it out
+  | undo(change: Id, Patience)  // take back a change that's no longer wanted
   | settle(change: Id?)  // finish or undo the changes that have no owner, or just this one
   | confirm(change: Id, step: Text, answer: Answer)  // after a call: in-place or not-in-place
   | report(Report)  // settle abandoned changes, and show the arrangements and the calls to make
 
 type Answer = in_place | not_in_place
 
-data Run {
+data Patience {
   wait: Duration?,  // give up if others still have its musicians after this long, such as 5m
 }
 
@@ -82,12 +84,57 @@ fn run_change(desk: Desk, wanted: Plan, wait: Duration) -> Outcome {
       :known(_) => fail Refusal { message: "the id {wanted.id} belongs to another change" }
       :blocked(blockers) => {
         outcome = make_way(desk, wanted, blockers, time_left)
-        if outcome == :ok { continue }
-        Console.print("{wanted.id}: not started, since its musicians are still reserved")
-        return if outcome == :broken { :broken } else { :reserved }
+        if outcome != :ok { return give_up(wanted.id, outcome) }
       }
     }
   }
+}
+
+fn undo_change(desk: Desk, id: Id, wait: Duration) -> Outcome {
+  began = Clock.monotonic()
+  loop {
+    time_left = wait - (Clock.monotonic() - began)
+    match desk.take_back(id) {
+      :begun(hold, turned) => {
+        worker.announce_setback(turned)
+        var mine = copy turned
+        worker.work_on(desk, hold, edit mine, :successor)
+        return conclude_undo(mine)
+      }
+      :undone(change) => return conclude_undo(change)
+      :unsettled(change) => {
+        settlement = recovery.settle(desk, [change], :check, time_left)
+        now = settlement.changes[0]
+        outcome = conclude_undo(now)
+        if now.is_undone() { return outcome }
+        if now.is_finished() and not settlement.had_trouble { continue }
+
+        // A refusal may have arisen in the meantime, and counts for more.
+        _ = undoable.find(desk.changes(), id)
+        return if settlement.had_trouble { :broken } else { outcome }
+      }
+      :blocked(wanted, blockers) => {
+        outcome = make_way(desk, wanted, blockers, time_left)
+        if outcome == :ok { continue }
+        now = undoable.find(desk.changes(), id)
+        return if now.is_undone() { conclude_undo(now) } else { give_up(id, outcome) }
+      }
+      :held => if not desk.wait_for_release(id, max(time_left, recovery.shortest_wait)) {
+        return leave_to_holder(id)
+      }
+    }
+  }
+}
+
+// `outcome` is that of the changes in its way.
+fn give_up(id: Id, outcome: Outcome) -> Outcome {
+  Console.print("{id}: not started, since its musicians are still reserved")
+  if outcome == :broken { :broken } else { :reserved }
+}
+
+fn leave_to_holder(id: Id) -> Outcome {
+  Console.print("{id}: somebody is working on it, so nothing was recorded")
+  :reserved
 }
 
 // Returns :ok if all of the changes in its way are now settled.
@@ -127,11 +174,7 @@ fn confirm_step(desk: Desk, seen: Change, step: Str, answer: Answer) -> Outcome 
   }
 
   id = seen.plan.id
-  (hold, found) = desk.take_over(id) else {
-    Console.print("{id}: somebody is working on it, so nothing was recorded")
-    return :reserved
-  }
-
+  (hold, found) = desk.take_over(id) else return leave_to_holder(id)
   if found.problem is none or plan.name_key(found.step().name) != plan.name_key(step) {
     fail Refusal { message: "{id} isn't waiting for a call about {step}: {found.status()}" }
   }
@@ -196,6 +239,12 @@ fn conclude(mine: Change) -> Outcome {
   if mine.is_unwinding { :undone } else { :ok }
 }
 
+// To `undo`, it's a success that the change is undone.
+fn conclude_undo(mine: Change) -> Outcome {
+  outcome = conclude(mine)
+  if outcome == :undone { :ok } else { outcome }
+}
+
 // Whether the step that `now` is at was waiting for a phone call when its change was taken over,
 // and the user didn't ask for it to be tried again.
 spec fn is_behind_a_call(action: Action, now: Change) -> Bool {
@@ -221,6 +270,7 @@ fn perform(options: Options) -> Outcome {
   desk = Desk.open(options.desk.path())
   match options.command {
     :run(file, run) => run_change(desk, read_plan(file), run.wait else forever)
+    :undo(id, undo) => undo_change(desk, id, undo.wait else forever)
     :confirm(id, step, answer) => confirm_step(desk, find_change(desk, id), step, answer)
     :report(wanted) => print_report(desk, wanted.as_is)
     :settle(some(id)) => settle_changes(desk, [find_change(desk, id)], :retry)

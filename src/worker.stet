@@ -180,8 +180,12 @@ fn run_command(desk: Desk, hold: Hold, edit change: Change) -> Ending? {
 fn turn_back(edit change: Change, setback: Str) {
   proved require not change.is_committed()
 
-  Console.print("{change.plan.id}: turning back: {setback}")
   change.turn_back(setback)
+  announce_setback(change)
+}
+
+pub fn announce_setback(change: Change) {
+  Console.print("{change.plan.id}: turning back: {change.setback}")
 }
 
 fn achievement(change: Change) -> Text {
