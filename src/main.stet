@@ -5,7 +5,7 @@ import ./change { Change }
 import ./complaint { Refusal }
 import ./desk { Damaged, Desk }
 import ./plan { Id, Plan }
-import ./recovery { IfStuck }
+import ./recovery { IfStuck, Settlement }
 import ./report
 import ./shell
 import ./undoable
@@ -77,7 +77,7 @@ fn run_change(desk: Desk, wanted: Plan, wait: Duration) -> Outcome {
         return conclude(mine)
       }
       :known(earlier) if earlier.plan == wanted => {
-        settlement = recovery.settle(desk, [earlier], :check, time_left)
+        settlement = recovery.wait_for(desk, [earlier], time_left)
         outcome = conclude(settlement.changes[0])
         return if settlement.had_trouble { :broken } else { outcome }
       }
@@ -103,7 +103,7 @@ fn undo_change(desk: Desk, id: Id, wait: Duration) -> Outcome {
       }
       :undone(change) => return conclude_undo(change)
       :unsettled(change) => {
-        settlement = recovery.settle(desk, [change], :check, time_left)
+        settlement = recovery.wait_for(desk, [change], time_left)
         now = settlement.changes[0]
         outcome = conclude_undo(now)
         if now.is_undone() { return outcome }
@@ -144,16 +144,14 @@ fn make_way(desk: Desk, wanted: Plan, blockers: [Change], wait: Duration) -> Out
     Console.print("{wanted.id}: waiting for {blocker.plan.id}, which has reserved {names}")
   }
 
-  settle_changes(desk, blockers, :check, wait)
+  conclude_all(recovery.wait_for(desk, blockers, wait))
 }
 
-fn settle_changes(
-  desk: Desk,
-  changes: [Change],
-  if_stuck: IfStuck,
-  wait: Duration = 0s,
-) -> Outcome {
-  settlement = recovery.settle(desk, changes, if_stuck, wait)
+fn settle_changes(desk: Desk, changes: [Change], if_stuck: IfStuck) -> Outcome {
+  conclude_all(recovery.settle(desk, changes, if_stuck))
+}
+
+fn conclude_all(settlement: Settlement) -> Outcome {
   for each in settlement.changes { Console.print("{each.plan.id}: {each.status()}") }
   if settlement.had_trouble { :broken } else { overall_outcome(settlement.changes) }
 }
@@ -195,7 +193,7 @@ fn print_report(desk: Desk, as_is: Bool) -> Outcome {
   // make, unless a change couldn't be worked on.
   claim before report.print(shown) { last Desk.changes returned latest and shown == latest }
   claim before report.print(_) {
-    after settle_changes(_, _, _, _) returned _ { Desk.changes called }
+    after settle_changes(_, _, _) returned _ { Desk.changes called }
   }
 
   claim if succeeds {

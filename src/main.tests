@@ -1065,3 +1065,20 @@ test "whatever happens to undo, the change stays whole or is wholly taken back" 
     }
   })
 }
+
+test "a run goes on waiting if a change in its way finishes and is then taken back" {
+  with_desk(() => {
+    write_file("tour", json.encode(reversible_plan("tour", ["Ana"])))
+    write_file("duet", json.encode(sample_plan("duet", ["Ana", "Di"])))
+    owner = start_tour_until("run tour/hotel", :acts_and_hangs)
+    _other = start_until("run solo", "run solo/meal", :acts_and_hangs)
+    waiter = start_command("--desk desk run duet")
+    expect owner.wait_for_exit(1h) == 0
+    wait(1s)
+
+    // It's still being taken back when the solo ends.
+    Suppliers.troubles["undo tour/hotel"] = :acts_and_hangs
+    expect rebook("undo tour").exit_code == 0 and waiter.wait_for_exit(1h) == 0
+    expect Suppliers.history.last_items(5) == ["undo tour/coach"] + all_runs("duet")
+  })
+}

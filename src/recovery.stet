@@ -68,6 +68,24 @@ pub fn settle(desk: Desk, changes: [Change], if_stuck: IfStuck, wait: Duration =
   Settlement { changes: changes.map(each => desk.read(each.plan.id)), had_trouble }
 }
 
+// Settles these changes or waits for them, until each is settled or needs a call. One that finishes
+// may be taken back before the last is done, and is then waited for again.
+pub fn wait_for(desk: Desk, changes: [Change], wait: Duration) -> Settlement {
+  began = Clock.monotonic()
+  var latest = settle(desk, changes, :check, wait)
+  loop {
+    time_left = wait - (Clock.monotonic() - began)
+    if time_left <= 0s or not latest.is_worth_waiting() { return latest }
+    latest = settle(desk, latest.changes, :check, time_left)
+  }
+}
+
+fn Settlement.is_worth_waiting(self) -> Bool {
+  not @had_trouble
+    and @changes.all(each => each.problem is none)
+    and @changes.any(each => not each.is_settled())
+}
+
 spec fn had_its_turn(change: Change) -> Bool { Desk.take_over(id: change.plan.id) called }
 
 // Returns false if somebody is still working on it.
