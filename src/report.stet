@@ -15,6 +15,8 @@ type Entry {
   details: Text? = none,
   is_unconfirmed: Bool = false,
   latest_change: Text? = none,
+  outdated_up_to: Int? = none,  // The last change that could have met a booking that's taken back.
+  canceled: Set<Text> = Set(),  // The `name_key` of each such booking.
 }
 
 const no_details = "nothing on record"
@@ -97,7 +99,8 @@ fn replay_step(edit everyone: Travelers, change: Change, at: Int) {
 
     edit traveler = everyone.get(name_key(name)) else panic("a step's musicians are its change's")
     edit entry = traveler.entries.get_or_insert(kind, Entry { kind: arrangement.kind })
-    entry.apply(change, at, arrangement)
+    if not entry.is_outdated(change, at, arrangement) { entry.apply(change, at, arrangement) }
+    entry.note_taking_back(change, at, arrangement)
   }
 }
 
@@ -138,12 +141,35 @@ spec fn is_marked(everyone: Travelers, name: Text, kind: Text) -> Bool {
     and entry.is_unconfirmed
 }
 
+// Whether this step only tells of how things stood before an earlier one was taken back.
+fn Entry.is_outdated(self, change: Change, at: Int, arrangement: Arrangement) -> Bool {
+  last_outdated = @outdated_up_to else return false
+  if change.number > last_outdated { return false }
+  if @latest_change != change.plan.id { return change.is_undone() }
+
+  // The change that's taken back may have found what it had just made.
+  change.passed.get(at) == :found and @is_canceled(arrangement.to)
+}
+
+fn Entry.is_canceled(self, booking: Str) -> Bool { @canceled.has(name_key(booking)) }
+
+fn Entry.note_taking_back(edit self, change: Change, at: Int, arrangement: Arrangement) {
+  if change.taken_back_after is some(after) and change.passed.get(at) is some(:made | :undone) {
+    @outdated_up_to = max(after, @outdated_up_to else after)
+    @canceled.add(name_key(arrangement.to))
+  }
+}
+
 // Takes in the step at `at`, whose arrangement is of this entry's kind.
 fn Entry.apply(edit self, change: Change, at: Int, arrangement: Arrangement) {
   claim @is_unconfirmed == (old @is_unconfirmed or is_in_doubt(change, at))
 
   // A second step's `from` is what the first would have made, and that may never have happened.
-  if @details is none and @latest_change != change.plan.id { @details = arrangement.from }
+  // And a change's file may have been written before the booking in its `from` was taken back.
+  if @details is none and @latest_change != change.plan.id {
+    if arrangement.from is some(from) and not @is_canceled(from) { @details = from }
+  }
+
   @latest_change = change.plan.id
   if change.position() == at and (change.attempt != :untouched or change.problem is not none) {
     @details = "{arrangement.to}, or else {@details else no_details}"

@@ -1,5 +1,6 @@
-import ./plan { Plan }
-import ./samples { sample_plan }
+import ./change { Fate }
+import ./plan { Label, Plan }
+import ./samples { sample_plan, sample_step }
 
 fn after_steps(plan: Plan, count: Int) -> Change {
   var change = Change.new(1, plan)
@@ -183,4 +184,77 @@ test "a step with no arrangement has no row" {
   var plan = sample_plan()
   for at in 0..3 { plan.steps[at].arrangement = none }
   expect render([after_steps(plan, 4)]).starts_with("Travelers\n  Ana\n    meal  tour meal\n\n")
+}
+
+// A finished change that has moved Ana to this hotel, or found her there.
+fn hotel_move(number: Int, to: Label, from: Label? = none, fate: Fate = :made) -> Change {
+  var step = sample_step("c{number}", "hotel")
+  step.arrangement = Arrangement { kind: "hotel", from, to }
+  var change = Change.new(number, Plan { id: "c{number}", musicians: ["Ana"], steps: [step] })
+  if fate == :made { change.note_start() }
+  change.move_on()
+  change
+}
+
+// It has failed or, given the last change before that, been taken back.
+fn undone(take change: Change, after: Int? = none) -> Change {
+  if after is some(number) { change.take_back(number) } else { change.turn_back("a test") }
+  while not change.is_settled() { change.move_on() }
+  change
+}
+
+fn hotel_row(changes: [Change]) -> Text {
+  render(changes).lines()[2].trim_prefix("    hotel").trim()
+}
+
+test "what was said of a booking before it was taken back doesn't bring it back" {
+  between = undone(
+    each(
+      hotel_move(2, "Sacher", from: "Adler"),
+      hotel_move(2, "Sacher", from: "the Adler, room 4"),
+      hotel_move(2, "Hotel Adler", fate: :found),
+    )
+  )
+  expect hotel_row([undone(hotel_move(1, "Adler"), after: 2), between]) == no_details
+
+  var strike = hotel_move(1, "Adler", from: "Post")
+  strike.take_back(2)
+  expect hotel_row([strike, between]) == "Adler (to be undone)"
+  strike.note_start()
+  expect hotel_row([strike, between]) == "UNCONFIRMED: Adler, or else Post"
+  strike.move_on()
+  expect hotel_row([strike, between]) == "Post"
+}
+
+test "a later change counts, except for a `from` that names what was taken back" {
+  strike = undone(hotel_move(1, "Adler"), after: 1)
+  expect hotel_row([strike, hotel_move(2, "Adler")]) == "Adler"
+  expect hotel_row([strike, undone(hotel_move(2, "Adler", fate: :found))]) == "Adler"
+  expect hotel_row([strike, undone(hotel_move(2, "Sacher", from: "Post"))]) == "Post"
+  expect hotel_row([strike, undone(hotel_move(2, "Sacher", from: "ADLER"))]) == no_details
+}
+
+test "a change that's taken back first doesn't shorten what an earlier one ignores" {
+  changes: List<Change> = [
+    undone(hotel_move(1, "Adler"), after: 3),
+    undone(hotel_move(2, "Sacher", from: "Adler"), after: 2),
+    undone(hotel_move(3, "Adler", fate: :found)),
+    undone(hotel_move(4, "Post", from: "Sacher")),
+  ]
+  expect hotel_row(changes) == no_details
+}
+
+test "a row that a change only found isn't taken back with it" {
+  strike = undone(hotel_move(1, "Adler", fate: :found), after: 2)
+  expect hotel_row([strike]) == "Adler"
+  expect hotel_row([strike, undone(hotel_move(2, "Post", fate: :found))]) == "Post"
+}
+
+test "a change that found its own booking doesn't bring it back" {
+  found: Label = each("Adler", "Post")
+  var plan = two_moves()
+  plan.steps[1].arrangement = Arrangement { kind: "hotel", to: found }
+  var tour = after_steps(plan, 1)
+  tour.move_on()
+  expect hotel_row([undone(tour, after: 1)]) == if found == "Post" { "Post" } else { no_details }
 }
