@@ -1,6 +1,7 @@
 // The desk is the folder that the assistants share:
 //
 //   changes/ID.json   a change's record. Until it's settled, that's the claim on its musicians.
+//   changes/ID.off    there once it's called off, since only its holder may write the record
 //   owners/ID         locked by whoever is working on the change
 //   owners/ID.command locked by its latest command, and all that that has started
 //   logs/ID.log       what its commands printed
@@ -25,6 +26,7 @@ pub type Hold {
   pub readonly folder: Path,
   pub readonly log: Path,
   record: Path,
+  call_off: Path,
   command_lock: Path,
 }
 
@@ -35,7 +37,7 @@ pub type Admission =
 
 pub type Reversal =
   | begun(Hold, Change)  // It has its musicians again, and has turned back.
-  | unsettled(Change)
+  | called_off(Change)   // It's unsettled, and the request is on record.
   | undone(Change)
   | blocked(Plan, List<Change>)  // These have claimed some of its musicians.
   | held                         // It's finished, but somebody still has its lock.
@@ -96,13 +98,18 @@ fn next_number(changes: [Change]) -> Int {
 }
 
 // Turns a finished change back, which claims its musicians again, if they're all free. That's under
-// the same lock as the look at what rests on it, so no change can slip in between.
+// the same lock as the look at what rests on it, so no change can slip in between. An unsettled
+// change is only called off.
 pub fn Desk.take_back(self, id: Id) -> Reversal {
   lock = @lock(shared: false)
   changes = @read_all()
   seen = undoable.find(changes, id)
   if seen.is_undone() { return :undone(seen) }
-  if not seen.is_settled() { return :unsettled(seen) }
+  if not seen.is_settled() {
+    io.save(@call_off(id), "")
+    return :called_off(seen)
+  }
+
   blockers = claims_on(changes, seen.plan.musicians)
   if not blockers.is_empty() { return :blocked(seen.plan, blockers) }
 
@@ -142,6 +149,8 @@ pub fn Desk.save(self, hold: Hold, change: Change) {
   // A save is a rename, and on some file systems a listing can miss a file that's being renamed.
   hold.write(change, @lock(shared: true))
 }
+
+pub fn Hold.is_called_off(self) -> Bool { io.exists(@call_off) }
 
 // The lock for the next command, or none if something that the last one started still has it.
 pub fn Hold.lock_for_command(self, wait: Duration) -> io.File? {
@@ -183,11 +192,13 @@ fn Desk.hold(self, id: Id, wait: Duration) -> Hold {
     folder: @folder,
     log: "{@folder}/logs/{id}.log",
     record: @record(id),
+    call_off: @call_off(id),
     command_lock: "{@folder}/owners/{id}.command",
   }
 }
 
 fn Desk.record(self, id: Id) -> Path { "{@folder}/changes/{id}.json" }
+fn Desk.call_off(self, id: Id) -> Path { "{@folder}/changes/{id}.off" }
 
 // A damaged record is never skipped, since it may be a claim on anyone.
 pub fn Desk.read(self, id: Id) -> Change {

@@ -102,7 +102,8 @@ fn undo_change(desk: Desk, id: Id, wait: Duration) -> Outcome {
         return conclude_undo(mine)
       }
       :undone(change) => return conclude_undo(change)
-      :unsettled(change) => {
+      :called_off(change) => {
+        Console.print("{id}: calling it off")
         settlement = recovery.wait_for(desk, [change], time_left)
         now = settlement.changes[0]
         outcome = conclude_undo(now)

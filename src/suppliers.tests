@@ -2,8 +2,9 @@
 import tasks
 
 // A command that `acts_and_fails` or `acts_and_hangs` does its work first. One that `lies` does
-// nothing, and exits with 0. If a booking `lags`, it's made but stays unlisted.
-pub type Trouble = refuses | lies | hangs | acts_and_fails | acts_and_hangs | lags
+// nothing, and exits with 0. If a booking `lags`, it's made but stays unlisted. One that
+// `dawdles` works as usual, but is slow to exit.
+pub type Trouble = refuses | lies | hangs | acts_and_fails | acts_and_hangs | lags | dawdles
 
 pub port Suppliers {
   perform(line: Str) -> (u8, Trouble?)
@@ -49,5 +50,6 @@ pub fn fake_shell() -> u8 {
   [_, _, _, line] = Env.args() else panic("expected a script and a line for it to run")
   (code, trouble) = Suppliers.perform(line)
   if trouble is some(:hangs | :acts_and_hangs) { _ = tasks.sleep(24h) }
+  if trouble == :dawdles { _ = tasks.sleep(30s) }
   if trouble is some(:refuses | :acts_and_fails) { 1 } else { code }
 }

@@ -66,6 +66,11 @@ pub fn work_on(desk: Desk, hold: Hold, edit change: Change, role: Role, may_retr
       continue
     }
 
+    if change.needs_its_owner() and hold.is_called_off() {
+      heed_call_off(desk, hold, edit change)
+      continue
+    }
+
     failure = take_turn(desk, hold, edit change, failure, may_retry)
     if change.problem is not none { return }
   }
@@ -162,8 +167,17 @@ spec fn is_same_step(a: Change, b: Change) -> Bool {
 }
 
 fn run_command(desk: Desk, hold: Hold, edit change: Change) -> Ending? {
+  unbegun = copy change
   change.note_start()
   desk.save(hold, change)
+
+  // This look comes last, since the check and the save may both have taken long.
+  if unbegun.needs_its_owner() and hold.is_called_off() {
+    change = unbegun
+    heed_call_off(desk, hold, edit change)
+    return none
+  }
+
   ending = if change.is_unwinding {
     shell.undo_step(hold, change)
   } else {
@@ -175,6 +189,15 @@ fn run_command(desk: Desk, hold: Hold, edit change: Change) -> Ending? {
   change.note_success()
   desk.save(hold, change)
   none
+}
+
+fn heed_call_off(desk: Desk, hold: Hold, edit change: Change) {
+  proved require not change.is_committed()
+
+  // It has had its musicians all along, so no later change has met its bookings.
+  change.take_back(after: change.number)
+  announce_setback(change)
+  desk.save(hold, change)
 }
 
 fn turn_back(edit change: Change, setback: Str) {
