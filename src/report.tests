@@ -1,6 +1,7 @@
 import ./change { Fate }
 import ./plan { Label, Plan }
 import ./samples { sample_plan, sample_step }
+import ./undoable
 
 fn after_steps(plan: Plan, count: Int) -> Change {
   var change = Change.new(1, plan)
@@ -257,4 +258,49 @@ test "a change that found its own booking doesn't bring it back" {
   var tour = after_steps(plan, 1)
   tour.move_on()
   expect hotel_row([undone(tour, after: 1)]) == if found == "Post" { "Post" } else { no_details }
+}
+
+type House = adler | post | sacher
+type Request = move(to: House, from: House, fails_later: Bool) | undo(Place)
+type Place = Int where 0 <= it <= 3
+type Requests = List<Request> where 3 <= it.size <= 12
+
+// `booked` is what the hotels really have. A `from` is true when it's written.
+test "through any moves and undos, no needed booking is lost, and none that's gone is shown" (
+  requests: Requests,
+) {
+  var changes = List<Change>(), booked = List<Text>()
+  for request in requests {
+    match request {
+      :move(to, from, fails_later) => {
+        change = hotel_move(
+          changes.size + 1,
+          to.name,
+          from: if booked.has(from.name) { from.name } else { none },
+          fate: if booked.has(to.name) { :found } else { :made },
+        )
+        changes.push(if fails_later { undone(change) } else { change })
+        if not fails_later { booked.push_unique(to.name) }
+      }
+      :undo(back) => {
+        change = undoable.find(changes, "c{max(changes.size - back, 0)}") catch _ { continue }
+        if change.is_undone() { continue }
+        if change.passed == [:made] { booked.retain(house => house != house_of(change)) }
+        changes[change.number - 1] = undone(change, after: changes.size)
+      }
+    }
+
+    if changes.is_empty() { continue }
+    standing = changes.filter(each => each.is_finished())
+    expect standing.all(each => booked.has(house_of(each)))
+    expect if standing.is_empty() {
+      hotel_row(changes) == no_details
+    } else {
+      booked.has(hotel_row(changes))
+    }
+  }
+}
+
+fn house_of(change: Change) -> Text {
+  change.plan.steps[0].arrangement?.to else panic("a move has an arrangement")
 }

@@ -33,3 +33,10 @@ for number in range(2, 5001):
 run("a-last")
 assert rebook("settle") == ""
 assert rebook("report").count("a-last") == 360
+
+# Every later change rests on the first, and none on the last.
+refused = subprocess.run([os.environ["PROGRAM"], "--desk", "desk", "undo", "first"], capture_output=True, text=True)
+assert refused.returncode == 2, refused
+assert refused.stderr.endswith(", ".join(["a-last"] + [f"c{n}" for n in range(5000, 1, -1)]) + "\n")
+rebook("undo", "a-last")
+assert "a-last" not in rebook("report")
