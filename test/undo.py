@@ -134,3 +134,18 @@ expect(f"undo {LONG} --wait 0s", 4, f"{LONG}: calling it off", f"{LONG}: unsettl
 Path("go").touch()
 assert owner.wait() == 1 and not Path("sent").exists() and not Path("coach").exists()
 expect(f"undo {LONG}", 0, f"{LONG}: undone (taken back on request)")
+
+# An undo and a change that finds its hotel in place are started together. Whichever is first, that
+# change ends with a hotel.
+winners = []
+for count in range(40):
+    new_desk("coach", "table", "adler")
+    write_strike()
+    write_plan("encore", ["Ana"], [step("hotel", "adler", "Adler")])
+    commands = sorted([["undo", "strike"], ["run", "plan.json"]], reverse=count % 2 == 0)
+    racers = {command[0]: subprocess.Popen([PROGRAM, "--desk", ".", *command], stdout=subprocess.DEVNULL,
+                                           stderr=subprocess.DEVNULL) for command in commands}
+    ending = (racers["run"].wait(), racers["undo"].wait(), Path("adler").exists(), Path("coach").exists())
+    assert ending in [(0, 0, True, False), (0, 2, True, True)], ending
+    winners.append(ending[1])
+print(f"undo was first {winners.count(0)} times, and refused {winners.count(2)} times")
