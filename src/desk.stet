@@ -101,6 +101,25 @@ fn next_number(changes: [Change]) -> Int {
 // the same lock as the look at what rests on it, so no change can slip in between. An unsettled
 // change is only called off.
 pub fn Desk.take_back(self, id: Id) -> Reversal {
+  claim before Desk.read_all(_) { Desk.lock(shared: false) returned _ }
+
+  // Nothing is taken back from under another change, nor while its musicians are in one.
+  claim before Hold.write(_, written, _) {
+    written.plan.id == id and last Desk.read_all returned others and every other in others {
+      not undoable.counts_on(other, written)
+        and (other.is_settled() or in_both(other.plan.musicians, written.plan.musicians).is_empty())
+    }
+  }
+
+  // It's on record as turned back, or as called off, before anyone is told so.
+  claim if succeeds and result is :begun(_, turned) {
+    turned.is_unwinding and last Hold.write(_, written, _) returned _ and written == turned
+  }
+
+  claim if succeeds and result is :called_off(_) {
+    last io.save(_, _, durable) returned _ and durable
+  }
+
   lock = @lock(shared: false)
   changes = @read_all()
   seen = undoable.find(changes, id)

@@ -91,6 +91,11 @@ fn run_change(desk: Desk, wanted: Plan, wait: Duration) -> Outcome {
 }
 
 fn undo_change(desk: Desk, id: Id, wait: Duration) -> Outcome {
+  // It only succeeds if nothing that the change made is left.
+  claim if succeeds {
+    (result == :ok) == any conclude_undo(shown) returned _ { shown.is_undone() }
+  }
+
   began = Clock.monotonic()
   loop {
     time_left = wait - (Clock.monotonic() - began)
@@ -263,8 +268,11 @@ fn perform(options: Options) -> Outcome {
     if options.command is :confirm(named, _, _) | :settle(some(named)) { id == named }
   }
 
-  // It tells of a change that couldn't be worked on, whatever else it has to tell.
-  claim if succeeds { (result == :broken) == recovery.try_to_settle failed _ }
+  // It tells of a change that couldn't be worked on, whatever else it has to tell, unless `undo`
+  // has got what it was asked for.
+  claim if succeeds and not (options.command is :undo(_, _) and result == :ok) {
+    (result == :broken) == recovery.try_to_settle failed _
+  }
 
   desk = Desk.open(options.desk.path())
   match options.command {

@@ -71,9 +71,20 @@ pub fn settle(desk: Desk, changes: [Change], if_stuck: IfStuck, wait: Duration =
 // Settles these changes or waits for them, until each is settled or needs a call. One that finishes
 // may be taken back before the last is done, and is then waited for again.
 pub fn wait_for(desk: Desk, changes: [Change], wait: Duration) -> Settlement {
+  claim if fails { Desk.read failed _ }
+  claim if succeeds {
+    every each in changes { each.is_settled() or had_its_turn(each) }
+  }
+
+  claim if succeeds { result.had_trouble == try_to_settle failed _ }
+  claim before shell.run_step(_, now) { needed_no_call(now) }
+  claim before shell.undo_step(_, now) { needed_no_call(now) }
+
   began = Clock.monotonic()
   var latest = settle(desk, changes, :check, wait)
   loop {
+    invariant latest.had_trouble == try_to_settle failed _
+
     time_left = wait - (Clock.monotonic() - began)
     if time_left <= 0s or not latest.is_worth_waiting() { return latest }
     latest = settle(desk, latest.changes, :check, time_left)

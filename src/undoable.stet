@@ -1,10 +1,23 @@
 // Which changes `undo` may take back, and why it refuses the others.
 import ./change { Change }
 import ./complaint { Refusal }
-import ./plan { Id, Step, in_both, name_key }
+import ./plan { Id, Plan, Step, in_both, name_key }
 
 // The change with this id, unless `undo` has to refuse it. `changes` are all of them, oldest first.
 pub fn find(changes: [Change], id: Id) -> Change {
+  claim if succeeds {
+    changes.has(result) and result.plan.id == id and not result.is_committed()
+  }
+
+  claim if succeeds {
+    every other in changes { not counts_on(other, result) }
+  }
+
+  // It's only refused for one of those reasons.
+  claim if fails and changes.first_where(each => each.plan.id == id) is some(named) {
+    named.is_committed() or changes.any(other => rests_on(other, named))
+  }
+
   change = changes.first_where(each => each.plan.id == id)
     else fail Refusal { message: "there's no change called {id}" }
 
@@ -23,8 +36,33 @@ pub fn find(changes: [Change], id: Id) -> Change {
   change
 }
 
+// Whether taking `change` back could cancel something of a traveler's that `later` counts on.
+pub spec fn counts_on(later: Change, change: Change) -> Bool {
+  later.number > change.number
+    and not later.is_unwinding
+    and later.passed.size == later.plan.steps.size
+    and any at in 0..change.passed.size {
+      change.passed[at] == :made and any other in later.plan.steps {
+        overlap(change.plan, change.plan.steps[at], later.plan, other)
+      }
+    }
+}
+
+spec fn overlap(plan: Plan, step: Step, other_plan: Plan, other: Step) -> Bool {
+  are_kinds_apart = step.arrangement is some(one)
+    and other.arrangement is some(another)
+    and name_key(one.kind) != name_key(another.kind)
+  not are_kinds_apart and any name in (step.musicians else plan.musicians) {
+    any other_name in (other.musicians else other_plan.musicians) {
+      name_key(name) == name_key(other_name)
+    }
+  }
+}
+
 // Whether `later` has kept or replaced something that `change` made.
 fn rests_on(later: Change, change: Change) -> Bool {
+  claim if counts_on(later, change) { result }
+
   later.number > change.number and later.is_finished() and any at, fate in change.passed {
     step = change.plan.steps[at]
     fate == :made and later.plan.steps.any(other => {

@@ -123,6 +123,14 @@ fn take_turn(
   claim before shell.run_step(_, now) { now.attempt == :started and is_saved(now) }
   claim before shell.undo_step(_, now) { now.attempt == :started and is_saved(now) }
 
+  // Short of an irreversible step, a command is only run if the change still isn't called off once
+  // its check has ended and its start has been saved.
+  claim before shell.run_step(_, now) {
+    now.is_committed()
+      or (last Hold.is_called_off returned false
+        and after Desk.save(_, _, _) returned _ { Hold.is_called_off called })
+  }
+
   // Nothing is booked on the way back. Nothing is undone past an irreversible step, and what's
   // undone is the last step still standing of those that this change made.
   claim before shell.run_step(_, now) { not now.is_unwinding }
