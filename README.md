@@ -18,6 +18,7 @@ Build it with `stet build`, and then, from this folder:
 | `rebook --desk FOLDER …` | What it does |
 |-|-|
 | `run FILE [--wait 5m]` | Settles or waits for the changes that have its musicians, and then carries this one out |
+| `undo CHANGE [--wait 5m]` | Takes back a finished change, or calls off an unsettled one |
 | `settle` | Finishes or undoes the changes that have no owner |
 | `settle CHANGE` | Does that for one change, and tries a step that's waiting for a phone call again |
 | `report [--as-is]` | Settles abandoned changes first, and shows each traveler's arrangements and the calls to make. With `--as-is` it only looks |
@@ -25,7 +26,7 @@ Build it with `stet build`, and then, from this folder:
 
 It exits with 0 if all is well, 1 if `run`'s change was undone, 2 for a bad request, 3 if a phone call
 is needed, 4 if musicians are still reserved, and 5 if the desk can't be used or a change can't be
-worked on, even if a call is needed too.
+worked on, even if a call is needed too. `undo` exits with 0 whenever its change ends up undone.
 
 A change can't be worked on if its log can't be written, say, or one of its commands can't be stopped.
 Whoever is taking it over names the trouble on standard error, and leaves it as it's recorded, with its
@@ -33,9 +34,29 @@ musicians reserved. The other changes are still settled and the report is still 
 starts nothing.
 
 While a step waits for a phone call, only `confirm` and `settle CHANGE` run its command or its undo.
-**`settle CHANGE` is for when nobody is making the call**, or both could book it. `run` and a plain
-`settle` only run its check, and carry on if that gets the change past the step. A step that's found in
-place but would then be undone keeps waiting. `report` leaves it alone.
+**`settle CHANGE` is for when nobody is making the call**, or both could book it. `run`, `undo` and a
+plain `settle` only run its check, and carry on if that gets the change past the step. A step that's
+found in place but would then be undone keeps waiting. `report` leaves it alone.
+
+## Taking a change back
+`undo` of a finished change settles or waits for the changes that have its musicians, as `run` does.
+Then it reserves them again, and undoes the steps that the change made, like any change that has turned
+back. Its id stays used. For those steps' rows, the report ignores what was said between the change and
+its taking back, and any later `from` that names the canceled booking. It goes back to what was on
+record before the change.
+
+An unsettled change is called off, and then settled or waited for. A living owner lets the command that
+it has begun end, begins no other step's, and turns back, unless it's past its irreversible step by
+then. The request stands if `undo` dies or its `--wait` runs out, but it only keeps steps from being
+begun. So **a change that was in its last step may still finish**, and then needs another `undo`, unless
+the first is still waiting. An owner that runs a version of rebook from before `undo` won't see the
+request at all.
+
+`undo` refuses, with 2, a change that's past an irreversible step, or that others *rest on*. It names
+those latest first, which is the order to take them back in. A change rests on this one if it began
+later, is finished, and has a step, made or found in place, for the same musician and `kind` as a step
+that this one made itself. A step with no arrangement matches every kind. **No other dependence between
+changes is seen**, so a hotel can be taken back though a later freight is on its way there.
 
 ## Writing a change
 A change is a JSON file, like [demo/vienna.json](demo/vienna.json), with an `id`, its `musicians` and
@@ -98,10 +119,20 @@ Proved, of sharing the desk:
   Every record in the listing is read, after the desk's lock has been taken.
 - Whoever takes over goes by the record as it's read after taking the change's lock.
 - Settling only stops early if a record can't be read. Otherwise it tries to take over each unsettled
-  change that it was given, and the command counts as failed if one couldn't be worked on. That this
-  change keeps its musicians, and what's printed about it, are only tested.
+  change that it was given, and the command counts as failed if one couldn't be worked on, unless it's
+  an `undo` that succeeds. That this change keeps its musicians, and what's printed about it, are only
+  tested.
 - Whether two names are the same, which files are listed and locked, and that the locks keep others
   out, are only tested. So it's only tested that a dead owner's commands are gone before a takeover.
+
+Proved, of taking back:
+- A finished change is only turned back if it's past no irreversible step and, of the records that were
+  read after the desk's lock was taken, none rests on it and no unsettled one shares a musician with it.
+  That's saved before any of it is undone. That `undo` refuses nothing else, what a refusal names, and
+  that the report drops what was taken back, are only tested.
+- Short of an irreversible step, a step's command is only run if a look for a call-off, after its check
+  has ended and its start has been saved, finds none. That the look finds what `undo` recorded, and that
+  the owner then turns back, are only tested.
 
 Proved, of the report:
 - It never retries a change that's waiting for a phone call, and with `--as-is` it works on none.
