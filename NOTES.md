@@ -62,7 +62,7 @@
 - An owner whose change is called off doesn't check the next step either. If a check that was under way
   finds its step in place, that counts as usual, even for the irreversible step.
 - A called-off change only gets the reason `taken back on request` from its living owner. If that has
-  died, or the step that it had begun fails, the reason is the usual one.
+  died, or a step or a check that it had begun fails, the reason is the usual one.
 - A refusal that arises while `undo` settles or waits comes before exit codes 3, 4 and 5.
 - If somebody still has a finished change's lock, `undo` waits for it. If `--wait` runs out, it says
   that somebody is working on it, and exits with 4.
