@@ -49,8 +49,10 @@ An unsettled change is called off, and then settled or waited for. A living owne
 it has begun end, begins no other step's, and turns back, unless it's past its irreversible step by
 then. The request stands if `undo` dies or its `--wait` runs out, but it only keeps steps from being
 begun. So **a change that was in its last step may still finish**, and then needs another `undo`, unless
-the first is still waiting. An owner that runs a version of rebook from before `undo` won't see the
-request at all.
+the first is still waiting.
+
+**Upgrade every assistant's rebook before the first `undo`.** An older one doesn't see a call-off, and
+stops at a taken-back change's record, which it reports as damaged.
 
 `undo` refuses, with 2, a change that's past an irreversible step, or that others *rest on*. It names
 those latest first, which is the order to take them back in. A change rests on this one if it began
