@@ -1,9 +1,9 @@
 # Notes
 
 ## Open questions
-- Should a `from` be believed if it names a booking that was taken back, but its change only began
-  afterward? Its file may be older than the `undo`, so for now it isn't. If the booking was made again
-  by hand, the report says "nothing on record" until a change makes it or finds it in place.
+- After `forget`, the report is to read as if the change had never been run. But if it was taken back,
+  and a later change names its booking in a `from` or had found it in place, that would show the
+  canceled booking again, against rule 12. For now rule 12 wins, for just those mentions. Is that right?
 
 ## Rules that must always hold
 1. A change that's past its irreversible step is only ever carried forward.
@@ -24,6 +24,8 @@
 11. Once a change is called off, no further step's command is begun, unless it's past its
     irreversible step.
 12. The report never goes on showing a booking that was taken back.
+13. Only a change that's undone is ever forgotten.
+14. Forgetting a change never books or cancels anything.
 
 ## Other rules
 - A step is checked before its first run too. If it's in place already, it's skipped and never undone,
@@ -41,8 +43,12 @@
 - `run` and `undo` wait without limit for a living owner, even a suspended one, and waiters aren't
   served in order. They give up, with nothing started, if a change in their way needs a phone call. If
   one finishes and is taken back while they wait, they wait for that too.
-- An id is used once. Running the same file again settles that change or says how it ended, so an
-  undone change needs a new id to be tried again.
+- An id stays used until its change is forgotten. Running the same file again settles that change or
+  says how it ended, so an undone change needs `forget` or a new id to be tried again.
+- A command that was already waiting for a change when it's forgotten sees it as undone. It never takes
+  a new change with that id for the old one.
+- `forget` doesn't wait for somebody who still has the undone change's lock. A `run` with that id does,
+  and if `--wait` runs out, it says that somebody is working on it, and exits with 4.
 - Names are the same if they differ only in case, spacing, invisible characters or the kind of
   apostrophe or hyphen. Accents count, except for the dot on an i.
 - Whatever a command leaves running is killed when it exits, or when rebook dies, even by Ctrl-C. At a
@@ -54,8 +60,8 @@
 - `run` of such a change's own file prints its status line and exits with 5, and so does an `undo` that
   calls it off. For its first owner, for `confirm` and for an `undo` that's taking it back, the trouble
   ends the command, with 5 and no status line.
-- A damaged record stops `run`, `undo`, `report` and a plain `settle`, since it could be a claim on
-  anyone.
+- A damaged record stops `run`, `undo`, `forget`, `report` and a plain `settle`, since it could be a
+  claim on anyone. One in `forgotten/` only stops `report` and the start of a new change.
 - An arrangement's `from` is only shown if no earlier change says what the traveler had, and no
   earlier step of its own change is of the same kind.
 - A traveler has one row for each kind, and it's marked UNCONFIRMED if any step of that kind is in doubt.

@@ -43,7 +43,9 @@ found in place but would then be undone keeps waiting. `report` leaves it alone.
 Then it reserves them again, and undoes the steps that the change made, like any change that has turned
 back. Its id stays used. For those steps' rows, the report ignores what was said between the change and
 its taking back, and any later `from` that names the canceled booking. It goes back to what was on
-record before the change.
+record before the change. That goes even for a change that's begun after the `undo`, since its file may
+be older. So **a booking that's made again by hand isn't shown** until a change makes it or finds it in
+place, and its row may say "nothing on record".
 
 An unsettled change is called off, and then settled or waited for. A living owner lets the command that
 it has begun end, begins no other step's, and turns back, unless it's past its irreversible step by
