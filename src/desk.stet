@@ -1,11 +1,12 @@
 // The desk is the folder that the assistants share:
 //
-//   changes/ID.json   a change's record. Until it's settled, that's the claim on its musicians.
-//   changes/ID.off    there once it's called off, since only its holder may write the record
-//   owners/ID         locked by whoever is working on the change
-//   owners/ID.command locked by its latest command, and all that that has started
-//   logs/ID.log       what its commands printed
-//   lock              locked to list or save the records
+//   changes/ID.json     a change's record. Until it's settled, that's the claim on its musicians.
+//   changes/ID.off      there once it's called off, since only its holder may write the record
+//   forgotten/ID.N.json the record of change number N, once it's forgotten
+//   owners/ID           locked by whoever is working on the change
+//   owners/ID.command   locked by its latest command, and all that that has started
+//   logs/ID.log         what its commands printed
+//   lock                locked to list or save the records
 //
 // One record claims all of a group at once, so nobody holds some musicians while waiting for
 // others. The kernel frees a dead process's locks, so no process id or clock has to say who's
@@ -13,12 +14,13 @@
 import io
 import json
 import ./change { Change }
+import ./complaint { Refusal }
 import ./plan { Id, Label, Plan, in_both }
 import ./undoable
 
 pub type Desk { folder: Path }
 
-pub data Damaged { id: Id, reason: Text }
+pub data Damaged { file: Text, reason: Text }
 
 // The right to work on one change. It lasts until every copy of `lock` is closed.
 pub type Hold {
@@ -82,7 +84,7 @@ pub fn Desk.admit(self, plan: Plan) -> Admission {
   // The hold comes first, so that a record never seems abandoned while its owner lives. The wait is
   // for a run that died just here, and whose locks are still being freed.
   hold = @hold(plan.id, wait: 5s)
-  change = Change.new(next_number(changes), plan)
+  change = Change.new(next_number(changes, @forgotten()), plan)
   hold.write(change, lock)
   :admitted(hold, change)
 }
@@ -91,10 +93,23 @@ fn claims_on(changes: [Change], musicians: [Label]) -> List<Change> {
   changes.filter(other => not other.reserves(musicians).is_empty())
 }
 
-fn next_number(changes: [Change]) -> Int {
-  newest = changes.last() else return 1
-  newest.number.checked_add(1)
-    else fail Damaged { id: newest.plan.id, reason: "its number is too large" }
+// Unlike an id, a number is never used again, or a change could seem to have begun before an
+// `undo`.
+fn next_number(changes: [Change], forgotten: [Change]) -> Int {
+  var number = 1
+  if changes.last() is some(newest) {
+    number = number_after(newest, "changes/{newest.plan.id}.json")
+  }
+
+  for each in forgotten {
+    number = max(number, number_after(each, "forgotten/{forgotten_name(each)}"))
+  }
+
+  number
+}
+
+fn number_after(change: Change, file: Str) -> Int {
+  change.number.checked_add(1) else fail Damaged { file, reason: "its number is too large" }
 }
 
 // Turns a finished change back, which claims its musicians again, if they're all free. That's under
@@ -138,6 +153,28 @@ pub fn Desk.take_back(self, id: Id) -> Reversal {
   change.take_back(after: changes[changes.size - 1].number)
   hold.write(change, lock)
   :begun(hold, change)
+}
+
+// Frees an undone change's id. That needs no hold, since such a record is never written again.
+pub fn Desk.forget(self, id: Id) {
+  _lock = @lock(shared: false)
+  changes = @read_all()
+  change = changes.first_where(each => each.plan.id == id) else fail complaint.no_such_change(id)
+  if not change.is_undone() {
+    state = if change.is_settled() { "finished" } else { "unsettled" }
+    fail Refusal { message: "{id} can't be forgotten: it's {state}" }
+  }
+
+  // The record goes last, or a crash could leave its call-off for the next change with this id.
+  io.make_folders("{@folder}/forgotten")
+  io.remove(@call_off(id))
+  io.rename(@record(id), @forgotten_record(forgotten_name(change)))
+}
+
+// The changes that have been forgotten, in no order.
+pub fn Desk.forgotten(self) -> List<Change> {
+  names = io.list_names("{@folder}/forgotten") catch io.Error { reason: :missing, .. } { return [] }
+  names.filter(name => name.ends_with(".json")).map(name => @read_forgotten(name))
 }
 
 // Returns false if somebody still has the change's lock after this long.
@@ -218,15 +255,30 @@ fn Desk.hold(self, id: Id, wait: Duration) -> Hold {
 
 fn Desk.record(self, id: Id) -> Path { "{@folder}/changes/{id}.json" }
 fn Desk.call_off(self, id: Id) -> Path { "{@folder}/changes/{id}.off" }
+fn Desk.forgotten_record(self, name: Str) -> Path { "{@folder}/forgotten/{name}" }
+
+fn forgotten_name(change: Change) -> Text { "{change.plan.id}.{change.number}.json" }
 
 // A damaged record is never skipped, since it may be a claim on anyone.
 pub fn Desk.read(self, id: Id) -> Change {
   claim if succeeds { result.plan.id == id }
 
-  saved = io.read(@record(id))
-  change = json.decode_saved<Change>(saved) catch e { fail Damaged { id, reason: "{e}" } }
-  if change.plan.id != id { fail Damaged { id, reason: "it holds another change" } }
+  file = "changes/{id}.json"
+  change = decode(io.read(@record(id)), file)
+  if change.plan.id != id { fail Damaged { file, reason: "it holds another change" } }
   change
+}
+
+fn Desk.read_forgotten(self, name: Str) -> Change {
+  file = "forgotten/{name}"
+  change = decode(io.read(@forgotten_record(name)), file)
+  if forgotten_name(change) != name { fail Damaged { file, reason: "it holds another change" } }
+  if not change.is_undone() { fail Damaged { file, reason: "its change isn't undone" } }
+  change
+}
+
+fn decode(saved: [u8], file: Str) -> Change {
+  json.decode_saved<Change>(saved) catch e { fail Damaged { file, reason: "{e}" } }
 }
 
 fn Desk.read_all(self) -> List<Change> {

@@ -37,13 +37,13 @@ test "a living owner's change can't be taken over" {
 test "a damaged record keeps everyone out" {
   desk = new_desk()
   io.save("desk/changes/old.json", each("", json.encode(Change.new(1, sample_plan("x")))))
-  expect desk.admit(sample_plan()) fails Damaged { id: "old", .. }
+  expect desk.admit(sample_plan()) fails Damaged { file: "changes/old.json", .. }
 }
 
 test "a record whose number can't be followed is damaged" {
   desk = new_desk()
   io.save("desk/changes/old.json", json.encode(Change.new(Int.max_value(), sample_plan("old"))))
-  expect desk.admit(sample_plan("tour", ["Ben"])) fails Damaged { id: "old", .. }
+  expect desk.admit(sample_plan("tour", ["Ben"])) fails Damaged { file: "changes/old.json", .. }
 }
 
 test "records aren't listed while one is being saved" {
@@ -68,4 +68,30 @@ test "a finished change isn't taken back until its owner has let go" {
   }
 
   expect desk.wait_for_release("tour", 1s) and desk.take_back("tour") is :begun(_, _)
+}
+
+// Admits the tour, which is undone at once.
+fn Desk.fail_tour(self) -> Change {
+  :admitted(hold, admitted) = @admit(sample_plan()) else panic("its id and musicians are free")
+  var change = copy admitted
+  change.turn_back("a test")
+  @save(hold, change)
+  change
+}
+
+test "a forgotten change's number is never used again" {
+  desk = new_desk()
+  for number in 1..=11 {
+    expect desk.fail_tour().number == number
+    desk.forget("tour")
+  }
+}
+
+test "a record among the forgotten is damaged if it's another's, or isn't undone" {
+  desk = new_desk()
+  undone = desk.fail_tour()
+  desk.forget("tour")
+  saved = each("", json.encode(undone), json.encode(Change.new(2, sample_plan())))
+  io.save("desk/forgotten/tour.2.json", saved)
+  expect desk.admit(sample_plan()) fails Damaged { file: "forgotten/tour.2.json", .. }
 }

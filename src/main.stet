@@ -30,6 +30,7 @@ data Options {
 type Action =
   | run(file: cli.File, Patience)  // claim a change's musicians, and carry it out
   | undo(change: Id, Patience)  // take back a change that's no longer wanted
+  | forget(change: Id)  // drop an undone change from the report, and free its id
   | settle(change: Id?)  // finish or undo the changes that have no owner, or just this one
   | confirm(change: Id, step: Text, answer: Answer)  // after a call: in-place or not-in-place
   | report(Report)  // settle abandoned changes, and show the arrangements and the calls to make
@@ -61,9 +62,7 @@ fn read_plan(file: cli.File) -> Plan {
 }
 
 fn find_change(desk: Desk, id: Id) -> Change {
-  desk.read(id) catch io.Error { reason: :missing, .. } {
-    fail Refusal { message: "there's no change called {id}" }
-  }
+  desk.read(id) catch io.Error { reason: :missing, .. } { fail complaint.no_such_change(id) }
 }
 
 fn run_change(desk: Desk, wanted: Plan, wait: Duration) -> Outcome {
@@ -130,6 +129,12 @@ fn undo_change(desk: Desk, id: Id, wait: Duration) -> Outcome {
       }
     }
   }
+}
+
+fn forget_change(desk: Desk, id: Id) -> Outcome {
+  desk.forget(id)
+  Console.print("{id}: forgotten")
+  :ok
 }
 
 // `outcome` is that of the changes in its way.
@@ -278,6 +283,7 @@ fn perform(options: Options) -> Outcome {
   match options.command {
     :run(file, run) => run_change(desk, read_plan(file), run.wait else forever)
     :undo(id, undo) => undo_change(desk, id, undo.wait else forever)
+    :forget(id) => forget_change(desk, id)
     :confirm(id, step, answer) => confirm_step(desk, find_change(desk, id), step, answer)
     :report(wanted) => print_report(desk, wanted.as_is)
     :settle(some(id)) => settle_changes(desk, [find_change(desk, id)], :retry)
@@ -297,7 +303,7 @@ fn main() -> u8 {
     return match e {
       Refusal(refusal) => complain(:refused, refusal.message)
       io.Error(failure) => complain(:broken, failure.unquoted())
-      Damaged(record) => complain(:broken, "changes/{record.id}.json is damaged: {record.reason}")
+      Damaged(record) => complain(:broken, "{record.file} is damaged: {record.reason}")
       shell.Unstoppable(command) => complain(:broken, command.describe())
     }
   }

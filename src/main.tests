@@ -587,7 +587,7 @@ test "a damaged record stops every command that needs all of the claims" {
   with_desk(() => {
     expect rebook("run solo").exit_code == 0
     write_file("desk/changes/solo.json", "[]")
-    ran = rebook(each("run tour", "undo solo", "settle", "report", "report --as-is"))
+    ran = rebook(each("run tour", "undo solo", "forget tour", "settle", "report", "report --as-is"))
     expect ran.exit_code == 5 and ran.stdout == ""
     expect ran.stderr.starts_with("rebook: changes/solo.json is damaged")
     expect Suppliers.history == all_runs("solo")
@@ -1201,5 +1201,99 @@ test "whatever happens to undo, a change that it says is called off begins no fu
     retry_stuck_changes()
     expect_all_settled(["tour"])
     if was_in_time { expect Suppliers.history == there_and_back }
+  })
+}
+
+const forgotten = CommandResult { stdout: "tour: forgotten\n" }
+
+const no_such_tour = CommandResult {
+  exit_code: 2,
+  stderr: "rebook: there's no change called tour\n",
+}
+
+type Undoing = failed | abandoned | taken_back | called_off
+
+// The suppliers have forgotten the tour, so they let it be booked again.
+fn with_undone_tour(undoing: Undoing, scene: fn()) {
+  with_desk(() => {
+    write_file("tour", json.encode(reversible_plan("tour", ["Ana", "Ben"])))
+    match undoing {
+      :failed => {
+        Suppliers.troubles["run tour/hotel"] = :refuses
+        expect rebook("run tour").exit_code == 1
+      }
+      :abandoned => abandon_at_coach("tour")
+      :taken_back => expect rebook("run tour").exit_code == 0
+      :called_off => _ = start_tour_until("run tour/coach", :acts_and_hangs)
+    }
+
+    expect rebook("undo tour").exit_code == 0
+    (Suppliers.history, Suppliers.asked, Suppliers.troubles) = ([], [], Map())
+    scene()
+  })
+}
+
+test "however a change was undone, once it's forgotten nobody knows of it" {
+  with_undone_tour(each(Undoing.all), () => {
+    expect rebook("forget tour") == forgotten and Suppliers.asked.is_empty()
+    expect rebook("report").stdout.starts_with("Travelers\n  none\n")
+    for command in ["forget tour", "undo tour", "settle tour", "confirm tour coach in-place"] {
+      expect rebook(command) == no_such_tour
+    }
+  })
+}
+
+test "a forgotten change's file runs as a new change, which adds to its log" {
+  with_undone_tour(each(Undoing.all), () => {
+    log = read_file("desk/logs/tour.log") else panic("it has run commands")
+    expect rebook("forget tour") == forgotten and read_file("desk/logs/tour.log") == log
+    expect rebook("run tour").exit_code == 0 and Suppliers.history == all_runs("tour")[..2]
+    expect read_file("desk/logs/tour.log") is some(now) and now.starts_with(log) and now != log
+  })
+}
+
+test "a change that's finished or unsettled isn't forgotten, nor settled" {
+  with_finished_tour(() => {
+    how = each("finished", "living", "dead", "stuck")
+    if how == "stuck" {
+      Suppliers.troubles["undo tour/coach"] = :refuses
+      expect rebook("undo tour").exit_code == 3
+    } else if how != "finished" {
+      undoer = start_until("undo tour", "undo tour/coach", :acts_and_hangs)
+      expect rebook("undo tour --wait 0s").exit_code == 4
+      if how == "dead" { undoer.signal(:kill) }
+    }
+
+    files = ["desk/changes/tour.json", "desk/changes/tour.off", "desk/logs/tour.log"]
+    contents = files.map(file => read_file(file))
+    state = if how == "finished" { "finished" } else { "unsettled" }
+    expect rebook("forget tour")
+      == CommandResult { exit_code: 2, stderr: "rebook: tour can't be forgotten: it's {state}\n" }
+    expect files.map(file => read_file(file)) == contents
+  })
+}
+
+test "forget neither waits for nor settles a change that has its musicians" {
+  with_undone_tour(:taken_back, () => {
+    owner = start_until("run gala", "run gala/coach", :acts_and_hangs)
+    if each(false, true) { owner.signal(:kill) }
+    Suppliers.asked = []
+    expect rebook("forget tour") == forgotten and Suppliers.asked.is_empty()
+  })
+}
+
+test "whatever happens to forget, the change stays undone or its id is wholly free" {
+  with_undone_tour(:called_off, () => {
+    ran = simulate(() => rebook("forget tour"))
+    expect Suppliers.asked.is_empty()
+
+    // One that didn't say that it had worked may not have, or be reversed by a later power cut.
+    var again = rebook("run tour")
+    if again == CommandResult { exit_code: 1, stdout: taken_back } {
+      expect ran.stdout == "" and ran.exit_code != 0 and rebook("forget tour") == forgotten
+      again = rebook("run tour")
+    }
+
+    expect again.exit_code == 0 and Suppliers.booked.size == 2
   })
 }

@@ -18,8 +18,7 @@ pub fn find(changes: [Change], id: Id) -> Change {
     named.is_committed() or changes.any(other => rests_on(other, named))
   }
 
-  change = changes.first_where(each => each.plan.id == id)
-    else fail Refusal { message: "there's no change called {id}" }
+  change = changes.first_where(each => each.plan.id == id) else fail complaint.no_such_change(id)
 
   if change.plan.steps[..change.passed.size].first_where(step => step.irreversible) is some(step) {
     fail Refusal {
