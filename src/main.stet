@@ -202,13 +202,13 @@ fn print_report(desk: Desk, as_is: Bool) -> Outcome {
 
   // It shows every change as it stands after any settling, and the exit code tells of any call to
   // make, unless a change couldn't be worked on.
-  claim before report.print(shown) { last Desk.changes returned latest and shown == latest }
-  claim before report.print(_) {
+  claim before report.print(shown, _) { last Desk.changes returned latest and shown == latest }
+  claim before report.print(_, _) {
     after settle_changes(_, _, _) returned _ { Desk.changes called }
   }
 
   claim if succeeds {
-    last report.print(shown) returned _
+    last report.print(shown, _) returned _
       and (result == :needs_call)
         == (result != :broken and shown.any(each => each.problem is not none))
   }
@@ -224,8 +224,9 @@ fn print_report(desk: Desk, as_is: Bool) -> Outcome {
     had_trouble = settle_changes(desk, open, :leave) == :broken
   }
 
+  // In this order, a change that's being forgotten just now isn't missed by both.
   changes = desk.changes()
-  report.print(changes)
+  report.print(changes, desk.forgotten())
   if had_trouble { :broken } else { overall_outcome(changes) }
 }
 

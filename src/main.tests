@@ -1297,3 +1297,30 @@ test "whatever happens to forget, the change stays undone or its id is wholly fr
     expect again.exit_code == 0 and Suppliers.booked.size == 2
   })
 }
+
+// A change that finds the tour's hotel in place, and then fails.
+fn fail_after_finding_hotel(id: Id) {
+  steps: List<Step> = [sample_step("tour", "hotel"), sample_step(id, "taxi")]
+  write_file(id, json.encode(Plan { id, musicians: ["Ben"], steps }))
+  Suppliers.troubles["run {id}/taxi"] = :refuses
+  expect rebook("run {id}").exit_code == 1
+}
+
+test "forgetting a change doesn't bring back its booking, which a later one had found" {
+  with_finished_tour(() => {
+    fail_after_finding_hotel("trip")
+    expect rebook("undo tour").exit_code == 0 and rebook("forget tour") == forgotten
+    expect rebook("report").stdout
+      .starts_with("Travelers\n  Ben\n    hotel  old hotel\n    taxi   old taxi\n\n")
+  })
+}
+
+test "a change isn't taken for a forgotten one that began before an undo" {
+  with_finished_tour(() => {
+    fail_after_finding_hotel("trip")
+    expect rebook("undo tour").exit_code == 0 and rebook("forget trip").exit_code == 0
+    Suppliers.booked.push("tour/hotel")  // It's made again by hand.
+    fail_after_finding_hotel("trip")
+    expect_truthful_report()
+  })
+}

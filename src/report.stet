@@ -17,27 +17,35 @@ type Entry {
   latest_change: Text? = none,
   outdated_up_to: Int? = none,  // The last change that could have met a booking that's taken back.
   canceled: Set<Text> = Set(),  // The `name_key` of each such booking.
+  traces: List<Trace>,
 }
+
+// All that's left of a forgotten change: a booking of its that was taken back. Later changes may
+// have mentioned it, and mustn't bring it back.
+type Trace { booking: Text, made_by: Int, taken_back_after: Int }
+
+// They're found by the `name_key` of the traveler and of the kind.
+type Traces = Map<(Text, Text), List<Trace>>
 
 const no_details = "nothing on record"
 
 // `changes` are in the order that they began.
-pub fn print(changes: [Change]) {
-  claim if succeeds { io.printed() == render(changes).bytes }
+pub fn print(changes: [Change], forgotten: [Change]) {
+  claim if succeeds { io.printed() == render(changes, forgotten).bytes }
 
-  io.with_stdout(add => add(render(changes)))
+  io.with_stdout(add => add(render(changes, forgotten)))
 }
 
-fn render(changes: [Change]) -> Text {
+fn render(changes: [Change], forgotten: [Change] = []) -> Text {
   // No phone call is left out, whichever way its change is going.
   claim every change in changes {
     if change.problem is some(problem) { result.contains(phone_call(change, problem)) }
   }
 
   // Nor is any traveler.
-  claim every _, traveler in travelers(changes) { result.contains(traveler.render()) }
+  claim every _, traveler in travelers(changes, forgotten) { result.contains(traveler.render()) }
 
-  by_name = travelers(changes).values().sorted_by(traveler => name_key(traveler.name))
+  by_name = travelers(changes, forgotten).values().sorted_by(traveler => name_key(traveler.name))
   open = changes.filter(each => not each.is_settled())
   sections: List<Text> = [
     section("Travelers", by_name.map(traveler => traveler.render())),
@@ -57,19 +65,38 @@ fn section(title: Str, items: [Text]) -> Text {
 
 // A musician is in one change at a time, so replaying the changes in order gives what they have
 // now.
-fn travelers(changes: [Change]) -> Travelers {
+fn travelers(changes: [Change], forgotten: [Change]) -> Travelers {
   // A step that's in doubt is marked for everyone whom it's for, whatever comes after it.
   claim every change in changes {
     every at in 0..change.plan.steps.size { marks_doubt(result, change, at) }
   }
 
+  traces = traces_of(forgotten)
   var everyone = Map<Text, Traveler>()
-  for change in changes { replay(edit everyone, change) }
+  for change in changes { replay(edit everyone, change, traces) }
 
   everyone
 }
 
-fn replay(edit everyone: Travelers, change: Change) {
+fn traces_of(forgotten: [Change]) -> Traces {
+  var traces = Map<(Text, Text), List<Trace>>()
+  for change in forgotten {
+    taken_back_after = change.taken_back_after else continue
+    for at, fate in change.passed {
+      step = change.plan.steps[at]
+      (:undone, some(arrangement)) = (fate, step.arrangement) else continue
+      left = Trace { booking: name_key(arrangement.to), made_by: change.number, taken_back_after }
+      kind = name_key(arrangement.kind)
+      for name in change.plan.musicians_of(step) {
+        traces.get_or_insert((name_key(name), kind), []).push(left)
+      }
+    }
+  }
+
+  traces
+}
+
+fn replay(edit everyone: Travelers, change: Change, traces: Traces) {
   claim keeps_marks(old everyone, everyone)
   claim every at in 0..change.plan.steps.size { marks_doubt(everyone, change, at) }
 
@@ -80,10 +107,10 @@ fn replay(edit everyone: Travelers, change: Change) {
     if not change.is_settled() { traveler.reserved_by = change.plan.id }
   }
 
-  for at in 0..change.plan.steps.size { replay_step(edit everyone, change, at) }
+  for at in 0..change.plan.steps.size { replay_step(edit everyone, change, at, traces) }
 }
 
-fn replay_step(edit everyone: Travelers, change: Change, at: Int) {
+fn replay_step(edit everyone: Travelers, change: Change, at: Int, traces: Traces) {
   claim keeps_marks(old everyone, everyone)
   claim marks_doubt(everyone, change, at)
 
@@ -98,7 +125,11 @@ fn replay_step(edit everyone: Travelers, change: Change, at: Int) {
     }
 
     edit traveler = everyone.get(name_key(name)) else panic("a step's musicians are its change's")
-    edit entry = traveler.entries.get_or_insert(kind, Entry { kind: arrangement.kind })
+    edit entry = traveler.entries.get_or_insert_by(kind, () => Entry {
+      kind: arrangement.kind,
+      traces: traces.get((name_key(name), kind)) else [],
+    })
+
     if not entry.is_outdated(change, at, arrangement) { entry.apply(change, at, arrangement) }
     entry.note_taking_back(change, at, arrangement)
   }
@@ -153,6 +184,23 @@ fn Entry.is_outdated(self, change: Change, at: Int, arrangement: Arrangement) ->
 
 fn Entry.is_canceled(self, booking: Str) -> Bool { @canceled.has(name_key(booking)) }
 
+// Whether `change` met this booking before it was taken back, and its maker forgotten. It may have
+// a longer or a shorter name there, such as "the Adler, room 4".
+fn Entry.has_met_trace(self, change: Change, booking: Str) -> Bool {
+  @traces.any(left => {
+    left.made_by < change.number <= left.taken_back_after
+      and (name_key(booking).contains(left.booking) or left.booking.contains(name_key(booking)))
+  })
+}
+
+// A change's file may have been written before the booking in its `from` was taken back.
+fn Entry.is_stale(self, change: Change, from: Str) -> Bool {
+  key = name_key(from)
+  @canceled.has(key)
+    or @traces.any(left => left.made_by < change.number and left.booking == key)
+    or @has_met_trace(change, from)
+}
+
 fn Entry.note_taking_back(edit self, change: Change, at: Int, arrangement: Arrangement) {
   if change.taken_back_after is some(after) and change.passed.get(at) is some(:made | :undone) {
     @outdated_up_to = max(after, @outdated_up_to else after)
@@ -165,9 +213,8 @@ fn Entry.apply(edit self, change: Change, at: Int, arrangement: Arrangement) {
   claim @is_unconfirmed == (old @is_unconfirmed or is_in_doubt(change, at))
 
   // A second step's `from` is what the first would have made, and that may never have happened.
-  // And a change's file may have been written before the booking in its `from` was taken back.
   if @details is none and @latest_change != change.plan.id {
-    if arrangement.from is some(from) and not @is_canceled(from) { @details = from }
+    if arrangement.from is some(from) and not @is_stale(change, from) { @details = from }
   }
 
   @latest_change = change.plan.id
@@ -177,7 +224,7 @@ fn Entry.apply(edit self, change: Change, at: Int, arrangement: Arrangement) {
   } else if @is_unconfirmed and change.passed.get(at) == :found {
     // It was there before, so it says nothing of the step that's in doubt.
     @details = "{@details else no_details} (already in place: {arrangement.to})"
-  } else {
+  } else if not (change.passed.get(at) == :found and @has_met_trace(change, arrangement.to)) {
     @details = details_after(change, at, arrangement, @details)
   }
 }

@@ -204,8 +204,8 @@ fn undone(take change: Change, after: Int? = none) -> Change {
   change
 }
 
-fn hotel_row(changes: [Change]) -> Text {
-  render(changes).lines()[2].trim_prefix("    hotel").trim()
+fn hotel_row(changes: [Change], forgotten: [Change] = []) -> Text {
+  render(changes, forgotten).lines()[2].trim_prefix("    hotel").trim()
 }
 
 test "what was said of a booking before it was taken back doesn't bring it back" {
@@ -260,8 +260,42 @@ test "a change that found its own booking doesn't bring it back" {
   expect hotel_row([undone(tour, after: 1)]) == if found == "Post" { "Post" } else { no_details }
 }
 
+// The row that one undone change leaves, if change 2's Adler was taken back after change 3.
+fn row_after_forgetting(number: Int, to: Label, from: Label?, fate: Fate) -> Text {
+  strike = undone(hotel_move(2, "The Adler", from: "Krone"), after: 3)
+  hotel_row([undone(hotel_move(number, to, from, fate))], [strike])
+}
+
+test row_after_forgetting {
+  3, "Sacher", "THE ADLER", :made         => no_details
+  3, "Sacher", "the Adler, room 4", :made => no_details
+  3, "Adler", none, :found                => no_details
+  3, "The Adler", "Post", :found          => "Post"
+  4, "Sacher", "The Adler", :made         => no_details
+  1, "Sacher", "The Adler", :made         => "The Adler"
+  1, "The Adler", none, :found            => "The Adler"
+  3, "Sacher", "Post", :made              => "Post"
+  3, "Sacher", none, :found               => "Sacher"
+  3, "Sacher", none, :made                => no_details
+  4, "The Adler", none, :found            => "The Adler"
+}
+
+test "a forgotten change leaves no trace, unless its own booking for that row was taken back" {
+  var plan = copy hotel_move(1, "Adler").plan
+  how = each("failed", "found", "another traveler", "another kind")
+  if how == "another traveler" { plan.musicians = ["Bo"] }
+  if how == "another kind" {
+    plan.steps[0].arrangement = Arrangement { kind: "meal", to: "Adler" }
+  }
+
+  strike = if how == "found" { hotel_move(1, "Adler", fate: :found) } else { after_steps(plan, 1) }
+  later = undone(each(hotel_move(2, "Post", from: "Adler"), hotel_move(2, "Adler", fate: :found)))
+  expect render([later], [undone(strike, after: if how == "failed" { none } else { 2 })])
+    == render([later])
+}
+
 type House = adler | post | sacher
-type Request = move(to: House, from: House, fails_later: Bool) | undo(Place)
+type Request = move(to: House, from: House, fails_later: Bool) | undo(Place) | forget(Place)
 type Place = Int where 0 <= it <= 3
 type Requests = List<Request> where 3 <= it.size <= 12
 
@@ -269,12 +303,13 @@ type Requests = List<Request> where 3 <= it.size <= 12
 test "through any moves and undos, no needed booking is lost, and none that's gone is shown" (
   requests: Requests,
 ) {
-  var changes = List<Change>(), booked = List<Text>()
+  var changes = List<Change>(), forgotten = List<Change>(), booked = List<Text>()
   for request in requests {
+    newest = changes.size + forgotten.size
     match request {
       :move(to, from, fails_later) => {
         change = hotel_move(
-          changes.size + 1,
+          newest + 1,
           to.name,
           from: if booked.has(from.name) { from.name } else { none },
           fate: if booked.has(to.name) { :found } else { :made },
@@ -283,10 +318,16 @@ test "through any moves and undos, no needed booking is lost, and none that's go
         if not fails_later { booked.push_unique(to.name) }
       }
       :undo(back) => {
-        change = undoable.find(changes, "c{max(changes.size - back, 0)}") catch _ { continue }
+        change = undoable.find(changes, "c{max(newest - back, 0)}") catch _ { continue }
         if change.is_undone() { continue }
         if change.passed == [:made] { booked.retain(house => house != house_of(change)) }
-        changes[change.number - 1] = undone(change, after: changes.size)
+        at = changes.find(change) else panic("it was found among them")
+        changes[at] = undone(change, after: changes[changes.size - 1].number)
+      }
+      :forget(back) => {
+        at = changes.find_last_where(each => each.is_undone() and each.number <= newest - back)
+          else continue
+        forgotten.push(changes.remove(at))
       }
     }
 
@@ -294,9 +335,9 @@ test "through any moves and undos, no needed booking is lost, and none that's go
     standing = changes.filter(each => each.is_finished())
     expect standing.all(each => booked.has(house_of(each)))
     expect if standing.is_empty() {
-      hotel_row(changes) == no_details
+      hotel_row(changes, forgotten) == no_details
     } else {
-      booked.has(hotel_row(changes))
+      booked.has(hotel_row(changes, forgotten))
     }
   }
 }
