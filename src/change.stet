@@ -59,6 +59,11 @@ pub Change is Json { is_saved = true }
 
 pub fn Change.new(number: Int, take plan: Plan) -> Change { Change { number, plan } }
 
+// Whether both are records of one change. An id is used again once its change is forgotten.
+pub fn Change.is_same_as(self, other: Change) -> Bool {
+  @number == other.number and @plan.id == other.plan.id
+}
+
 // Whether it's past an irreversible step.
 pub fn Change.is_committed(self) -> Bool {
   any at in 0..@passed.size { @plan.steps[at].irreversible }

@@ -115,15 +115,18 @@ fn number_after(change: Change, file: Str) -> Int {
 // Turns a finished change back, which claims its musicians again, if they're all free. That's under
 // the same lock as the look at what rests on it, so no change can slip in between. An unsettled
 // change is only called off.
-pub fn Desk.take_back(self, id: Id) -> Reversal {
+pub fn Desk.take_back(self, named: Change) -> Reversal {
   claim before Desk.read_all(_) { Desk.lock(shared: false) returned _ }
 
   // Nothing is taken back from under another change, nor while its musicians are in one.
   claim before Hold.write(_, written, _) {
-    written.plan.id == id and last Desk.read_all returned others and every other in others {
-      not undoable.counts_on(other, written)
-        and (other.is_settled() or in_both(other.plan.musicians, written.plan.musicians).is_empty())
-    }
+    written.plan.id == named.plan.id
+      and last Desk.read_all returned others
+      and every other in others {
+        not undoable.counts_on(other, written)
+          and (other.is_settled()
+            or in_both(other.plan.musicians, written.plan.musicians).is_empty())
+      }
   }
 
   // It's on record as turned back, or as called off, before anyone is told so.
@@ -137,22 +140,31 @@ pub fn Desk.take_back(self, id: Id) -> Reversal {
 
   lock = @lock(shared: false)
   changes = @read_all()
-  seen = undoable.find(changes, id)
+  seen = @find_undoable(changes, named)
   if seen.is_undone() { return :undone(seen) }
   if not seen.is_settled() {
-    io.save(@call_off(id), "")
+    io.save(@call_off(seen.plan.id), "")
     return :called_off(seen)
   }
 
   blockers = claims_on(changes, seen.plan.musicians)
   if not blockers.is_empty() { return :blocked(seen.plan, blockers) }
 
-  (hold, found) = @take_over(id) else return :held
+  (hold, found) = @take_over(seen) else return :held
   if found != seen { return :held }
   var change = copy found
   change.take_back(after: changes[changes.size - 1].number)
   hold.write(change, lock)
   :begun(hold, change)
+}
+
+// `named` as it now stands, unless `undo` has to refuse it. `changes` have just been read.
+pub fn Desk.find_undoable(self, changes: [Change], named: Change) -> Change {
+  if changes.any(each => each.is_same_as(named)) {
+    undoable.find(changes, named.plan.id)
+  } else {
+    @read_forgotten(forgotten_name(named))
+  }
 }
 
 // Frees an undone change's id. That needs no hold, since such a record is never written again.
@@ -185,14 +197,27 @@ pub fn Desk.wait_for_release(self, id: Id, wait: Duration) -> Bool {
 
 // Takes over a change, unless its owner or one of its commands is alive. The record is read after
 // that, since the last owner may have moved it on in the meantime.
-pub fn Desk.take_over(self, id: Id) -> (Hold, Change)? {
-  claim before Desk.read(_, _) { Desk.hold(id: id) returned _ }
+pub fn Desk.take_over(self, seen: Change) -> (Hold, Change)? {
+  claim before Desk.read(_, _) { Desk.hold(id: seen.plan.id) returned _ }
   claim if succeeds and result is some((_, found)) {
-    last Desk.read(id: id) returned latest and latest == found
+    (last Desk.read(id: seen.plan.id) returned latest and latest == found)
+      or (last Desk.read_forgotten returned gone and gone == found and found.is_undone())
   }
 
-  hold = @hold(id, wait: 0s) catch io.Error { reason: :busy, .. } { return none }
-  (hold, @read(id))
+  hold = @hold(seen.plan.id, wait: 0s) catch io.Error { reason: :busy, .. } { return none }
+  (hold, @reread(seen))
+}
+
+// `seen` as it now stands, even if it has been forgotten, and its id has gone to another change.
+pub fn Desk.reread(self, seen: Change) -> Change {
+  now: Change? = @read(seen.plan.id) catch io.Error { reason: :missing, .. } { none }
+  if now is some(change) and change.is_same_as(seen) { return change }
+  @read_forgotten(forgotten_name(seen))
+}
+
+// The file alone doesn't tell, since an older rebook may have used its number again.
+pub fn Desk.has_forgotten(self, seen: Change) -> Bool {
+  io.exists(@forgotten_record(forgotten_name(seen))) and @reread(seen).is_undone()
 }
 
 pub fn Desk.save(self, hold: Hold, change: Change) {

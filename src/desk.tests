@@ -19,7 +19,7 @@ test "a claim outlives its owner, and ends when the change is settled" {
   expect desk.admit(sample_plan("b", ["Cy", "BEN"])) is :blocked([first]) and first.number == 1
   expect desk.admit(sample_plan("c", ["Cy"])) is :admitted(_, _)
 
-  (hold, found) = desk.take_over("z") else panic("its owner is gone")
+  (hold, found) = desk.take_over(desk.read("z")) else panic("its owner is gone")
   var change = copy found
   change.turn_back("a test")
   desk.save(hold, change)
@@ -31,7 +31,7 @@ test "a claim outlives its owner, and ends when the change is settled" {
 test "a living owner's change can't be taken over" {
   desk = new_desk()
   _admission = desk.admit(sample_plan())
-  expect desk.take_over("tour") is none
+  expect desk.take_over(desk.read("tour")) is none
 }
 
 test "a damaged record keeps everyone out" {
@@ -64,10 +64,10 @@ test "a finished change isn't taken back until its owner has let go" {
     var change = copy admitted
     while not change.is_settled() { change.move_on() }
     desk.save(hold, change)
-    expect desk.take_back("tour") is :held and not desk.wait_for_release("tour", 1s)
+    expect desk.take_back(desk.read("tour")) is :held and not desk.wait_for_release("tour", 1s)
   }
 
-  expect desk.wait_for_release("tour", 1s) and desk.take_back("tour") is :begun(_, _)
+  expect desk.wait_for_release("tour", 1s) and desk.take_back(desk.read("tour")) is :begun(_, _)
 }
 
 // Admits the tour, which is undone at once.
@@ -94,4 +94,14 @@ test "a record among the forgotten is damaged if it's another's, or isn't undone
   saved = each("", json.encode(undone), json.encode(Change.new(2, sample_plan())))
   io.save("desk/forgotten/tour.2.json", saved)
   expect desk.admit(sample_plan()) fails Damaged { file: "forgotten/tour.2.json", .. }
+}
+
+test "whoever saw a change before it was forgotten isn't handed a new one with its id" {
+  desk = new_desk()
+  seen = desk.fail_tour()
+  desk.forget("tour")
+  if each(false, true) { expect desk.admit(sample_plan()) is :admitted(_, _) }
+  expect desk.take_over(seen) is some((_, found)) and found == seen
+  expect desk.take_back(seen) is :undone(found) and found == seen
+  expect not io.exists("desk/changes/tour.off")
 }

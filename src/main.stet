@@ -96,9 +96,15 @@ fn undo_change(desk: Desk, id: Id, wait: Duration) -> Outcome {
   }
 
   began = Clock.monotonic()
+
+  // An id is only called unknown if no record is damaged.
+  named = desk.read(id) catch io.Error { reason: :missing, .. } {
+    undoable.find(desk.changes(), id)
+  }
+
   loop {
     time_left = wait - (Clock.monotonic() - began)
-    match desk.take_back(id) {
+    match desk.take_back(named) {
       :begun(hold, turned) => {
         worker.announce_setback(turned)
         var mine = copy turned
@@ -115,13 +121,13 @@ fn undo_change(desk: Desk, id: Id, wait: Duration) -> Outcome {
         if now.is_finished() and not settlement.had_trouble { continue }
 
         // A refusal may have arisen in the meantime, and counts for more.
-        _ = undoable.find(desk.changes(), id)
+        _ = desk.find_undoable(desk.changes(), named)
         return if settlement.had_trouble { :broken } else { outcome }
       }
       :blocked(wanted, blockers) => {
         outcome = make_way(desk, wanted, blockers, time_left)
         if outcome == :ok { continue }
-        now = undoable.find(desk.changes(), id)
+        now = desk.find_undoable(desk.changes(), named)
         return if now.is_undone() { conclude_undo(now) } else { give_up(id, outcome) }
       }
       :held => if not desk.wait_for_release(id, max(time_left, recovery.shortest_wait)) {
@@ -183,7 +189,7 @@ fn confirm_step(desk: Desk, seen: Change, step: Str, answer: Answer) -> Outcome 
   }
 
   id = seen.plan.id
-  (hold, found) = desk.take_over(id) else return leave_to_holder(id)
+  (hold, found) = desk.take_over(seen) else return leave_to_holder(id)
   if found.problem is none or plan.name_key(found.step().name) != plan.name_key(step) {
     fail Refusal { message: "{id} isn't waiting for a call about {step}: {found.status()}" }
   }
@@ -215,7 +221,10 @@ fn print_report(desk: Desk, as_is: Bool) -> Outcome {
 
   // If the records can be read, nothing keeps it from printing them.
   claim if fails {
-    Desk.changes failed _ or Desk.read failed _ or report.print failed _
+    Desk.changes failed _
+      or Desk.forgotten failed _
+      or Desk.reread failed _
+      or report.print failed _
   }
 
   var had_trouble = false
@@ -270,8 +279,8 @@ fn perform(options: Options) -> Outcome {
   claim before shell.undo_step(_, now) { not is_behind_a_call(options.command, now) }
 
   // The commands that may try such a step again only take over the change that they name.
-  claim before Desk.take_over(_, id) {
-    if options.command is :confirm(named, _, _) | :settle(some(named)) { id == named }
+  claim before Desk.take_over(_, seen) {
+    if options.command is :confirm(named, _, _) | :settle(some(named)) { seen.plan.id == named }
   }
 
   // It tells of a change that couldn't be worked on, whatever else it has to tell, unless `undo`

@@ -1324,3 +1324,60 @@ test "a change isn't taken for a forgotten one that began before an undo" {
     expect_truthful_report()
   })
 }
+
+test "of several assistants who forget a change and run it again, each has one turn" {
+  with_undone_tour(:called_off, () => {
+    commands: List<Text> = ["forget tour", "run tour", "forget tour"]
+    codes = simulate(only: [], () => tasks.map(commands, command => rebook(command).exit_code))
+    expect (codes[0], codes[2]) is (0, 2) | (2, 0)
+    expect (codes[1], Suppliers.booked.size) is (0, 2) | (1, 0)
+  })
+}
+
+// Forgets the tour once it's undone, and then does `meanwhile`, all while `waiter` is suspended.
+fn forget_tour_behind(waiter: HostProcess, meanwhile: fn()) {
+  wait(210ms)
+  waiter.signal(:stop)
+  expect rebook("undo tour").exit_code == 0 and rebook("forget tour") == forgotten
+  Suppliers.history = []
+  meanwhile()
+  waiter.signal(:cont)
+}
+
+test "whoever is waiting for a change that's forgotten sees it undone, and not its successor" {
+  with_desk(() => {
+    _owner = start_tour_until("run tour/coach", :acts_and_hangs)
+    command = each("run gala", "run tour", "undo tour", "settle", "settle tour", "report")
+    successor = each("none", "finished", "living", "dead")
+    waiter = start_command("--desk desk {command}")
+    forget_tour_behind(waiter, () => {
+      write_file("tour", json.encode(reversible_plan("tour", ["Di"])))
+      if successor == "finished" { expect rebook("run tour").exit_code == 0 }
+      if successor == "living" { _ = start_tour_until("run tour/coach", :acts_and_hangs) }
+      if successor == "dead" { abandon_at_coach("tour") }
+    })
+
+    code = match (command, successor) {
+      ("run tour", _) => 1
+      ("report", "living" | "dead") => 4
+      else => 0
+    }
+
+    history = copy Suppliers.history
+    expect waiter.wait_for_exit(5s) == code and waiter.stderr() == ""
+    expect waiter.stdout().contains(taken_back)
+    expect Suppliers.history == history + if command == "run gala" { all_runs("gala") } else { [] }
+  })
+}
+
+test "an undo that's waiting for its musicians doesn't take back a new change with that id" {
+  with_finished_tour(() => {
+    write_outing("trip")
+    _owner = start_until("run trip", "run trip/taxi", :acts_and_hangs)
+    waiter = start_command("--desk desk undo tour")
+    forget_tour_behind(waiter, () => { expect rebook("run tour").exit_code == 0 })
+    expect waiter.wait_for_exit(1h) == 0
+      and waiter.stdout().ends_with("trip: finished\n{taken_back}")
+    expect Suppliers.history == all_runs("tour")[..2]
+  })
+}

@@ -26,7 +26,7 @@ pub data Settlement {
 pub fn settle(desk: Desk, changes: [Change], if_stuck: IfStuck, wait: Duration = 0s) -> Settlement {
   // Only a record that can't be read stops it. Whatever else goes wrong, every change gets its
   // turn.
-  claim if fails { Desk.read failed _ }
+  claim if fails { Desk.reread failed _ }
   claim if succeeds {
     every each in changes { each.is_settled() or had_its_turn(each) }
   }
@@ -65,13 +65,13 @@ pub fn settle(desk: Desk, changes: [Change], if_stuck: IfStuck, wait: Duration =
     if tasks.sleep(poll_interval) is not :woke { break }
   }
 
-  Settlement { changes: changes.map(each => desk.read(each.plan.id)), had_trouble }
+  Settlement { changes: changes.map(each => desk.reread(each)), had_trouble }
 }
 
 // Settles these changes or waits for them, until each is settled or needs a call. One that finishes
 // may be taken back before the last is done, and is then waited for again.
 pub fn wait_for(desk: Desk, changes: [Change], wait: Duration) -> Settlement {
-  claim if fails { Desk.read failed _ }
+  claim if fails { Desk.reread failed _ }
   claim if succeeds {
     every each in changes { each.is_settled() or had_its_turn(each) }
   }
@@ -97,7 +97,7 @@ fn Settlement.is_worth_waiting(self) -> Bool {
     and @changes.any(each => not each.is_settled())
 }
 
-spec fn had_its_turn(change: Change) -> Bool { Desk.take_over(id: change.plan.id) called }
+spec fn had_its_turn(change: Change) -> Bool { Desk.take_over(seen: change) called }
 
 // Returns false if somebody is still working on it.
 fn try_to_settle(desk: Desk, seen: Change, if_stuck: IfStuck) -> Bool {
@@ -109,7 +109,8 @@ fn try_to_settle(desk: Desk, seen: Change, if_stuck: IfStuck) -> Bool {
   claim before shell.run_step(_, now) { if_stuck == :retry or needed_no_call(now) }
   claim before shell.undo_step(_, now) { if_stuck == :retry or needed_no_call(now) }
 
-  (hold, found) = desk.take_over(seen.plan.id) else return false
+  // If it's forgotten, whoever has the lock may be the owner of a new change with its id.
+  (hold, found) = desk.take_over(seen) else return desk.has_forgotten(seen)
   if found.is_settled() or (found.problem is not none and if_stuck == :leave) { return true }
 
   Console.print("{found.plan.id}: taking over at {found.step().name}")
