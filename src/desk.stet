@@ -34,8 +34,9 @@ pub type Hold {
 
 pub type Admission =
   | admitted(Hold, Change)
-  | known(Change)          // Its id has been used before.
+  | known(Change)          // Its id is in use.
   | blocked(List<Change>)  // These have claimed some of its musicians.
+  | held                   // Its id is free, but somebody still has that id's lock.
 
 pub type Reversal =
   | begun(Hold, Change)  // It has its musicians again, and has turned back.
@@ -81,9 +82,10 @@ pub fn Desk.admit(self, plan: Plan) -> Admission {
   blockers = claims_on(changes, plan.musicians)
   if not blockers.is_empty() { return :blocked(blockers) }
 
-  // The hold comes first, so that a record never seems abandoned while its owner lives. The wait is
-  // for a run that died just here, and whose locks are still being freed.
-  hold = @hold(plan.id, wait: 5s)
+  // The hold comes first, so that a record never seems abandoned while its owner lives. It may
+  // still be had by a run that died just here, or by whoever worked on a forgotten change with this
+  // id.
+  hold = @hold(plan.id, wait: 0s) catch io.Error { reason: :busy, .. } { return :held }
   change = Change.new(next_number(changes, @forgotten()), plan)
   hold.write(change, lock)
   :admitted(hold, change)

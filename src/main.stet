@@ -85,6 +85,9 @@ fn run_change(desk: Desk, wanted: Plan, wait: Duration) -> Outcome {
         outcome = make_way(desk, wanted, blockers, time_left)
         if outcome != :ok { return give_up(wanted.id, outcome) }
       }
+      :held => if not desk.wait_for_release(wanted.id, max(time_left, recovery.shortest_wait)) {
+        return leave_to_holder(wanted.id)
+      }
     }
   }
 }
