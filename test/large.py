@@ -40,3 +40,13 @@ assert refused.returncode == 2, refused
 assert refused.stderr.endswith(", ".join(["a-last"] + [f"c{n}" for n in range(5000, 1, -1)]) + "\n")
 rebook("undo", "a-last")
 assert "a-last" not in rebook("report")
+
+# A thousand more have been taken back and forgotten.
+assert rebook("forget", "a-last") == "a-last: forgotten\n"
+record = json.loads(Path("desk/forgotten/a-last.5001.json").read_text())
+for number in range(5002, 6002):
+    record["number"] = record["taken_back_after"] = number
+    Path(f"desk/forgotten/a-last.{number}.json").write_text(json.dumps(record))
+
+run("a-last")
+assert rebook("report").count("a-last") == 360
