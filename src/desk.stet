@@ -136,6 +136,13 @@ pub fn Desk.take_back(self, named: Change) -> Reversal {
     turned.is_unwinding and last Hold.write(_, written, _) returned _ and written == turned
   }
 
+  claim if succeeds and result is :undone(change) { change.is_undone() }
+
+  // A change that's waiting for a call isn't turned back.
+  claim if succeeds and result is :begun(_, _) {
+    last Desk.read returned found and found.problem is none
+  }
+
   claim if succeeds and result is :called_off(_) {
     last io.save(_, _, durable) returned _ and durable
   }
@@ -162,6 +169,12 @@ pub fn Desk.take_back(self, named: Change) -> Reversal {
 
 // `named` as it now stands, unless `undo` has to refuse it. `changes` have just been read.
 pub fn Desk.find_undoable(self, changes: [Change], named: Change) -> Change {
+  claim if succeeds and not result.is_undone() {
+    result.plan.id == named.plan.id
+      and not result.is_committed()
+      and every other in changes { not undoable.counts_on(other, result) }
+  }
+
   if changes.any(each => each.is_same_as(named)) {
     undoable.find(changes, named.plan.id)
   } else {
@@ -171,6 +184,17 @@ pub fn Desk.find_undoable(self, changes: [Change], named: Change) -> Change {
 
 // Frees an undone change's id. That needs no hold, since such a record is never written again.
 pub fn Desk.forget(self, id: Id) {
+  claim before Desk.read_all(_) { Desk.lock(shared: false) returned _ }
+
+  // No file is touched unless the change has turned back, and nothing that it made still stands.
+  claim before io.make_folders(_, _) { was_read_as_undone(id) }
+  claim before io.remove(_, _) { was_read_as_undone(id) }
+  claim before io.rename(_, _, _) { was_read_as_undone(id) }
+  claim never uses files except [Desk.lock, Desk.read_all, io.make_folders, io.remove, io.rename]
+
+  // It doesn't succeed until the record's move is on the disk.
+  claim if succeeds { last io.rename(_, _, durable) returned _ and durable }
+
   _lock = @lock(shared: false)
   changes = @read_all()
   change = changes.first_where(each => each.plan.id == id) else fail complaint.no_such_change(id)
@@ -183,6 +207,12 @@ pub fn Desk.forget(self, id: Id) {
   io.make_folders("{@folder}/forgotten")
   io.remove(@call_off(id))
   io.rename(@record(id), @forgotten_record(forgotten_name(change)))
+}
+
+spec fn was_read_as_undone(id: Id) -> Bool {
+  last Desk.read_all returned changes and any change in changes {
+    change.plan.id == id and change.is_unwinding and not change.passed.has(:made)
+  }
 }
 
 // The changes that have been forgotten, in no order.
@@ -202,8 +232,13 @@ pub fn Desk.wait_for_release(self, id: Id, wait: Duration) -> Bool {
 pub fn Desk.take_over(self, seen: Change) -> (Hold, Change)? {
   claim before Desk.read(_, _) { Desk.hold(id: seen.plan.id) returned _ }
   claim if succeeds and result is some((_, found)) {
-    (last Desk.read(id: seen.plan.id) returned latest and latest == found)
+    (last Desk.read(_, id) returned latest and id == seen.plan.id and latest == found)
       or (last Desk.read_forgotten returned gone and gone == found and found.is_undone())
+  }
+
+  // Nobody is handed a later change with the same id to work on.
+  claim if succeeds and result is some((_, found)) {
+    found.number == seen.number or found.is_undone()
   }
 
   hold = @hold(seen.plan.id, wait: 0s) catch io.Error { reason: :busy, .. } { return none }

@@ -66,8 +66,12 @@ fn find_change(desk: Desk, id: Id) -> Change {
 }
 
 fn run_change(desk: Desk, wanted: Plan, wait: Duration) -> Outcome {
+  claim if succeeds { (result == :broken) == recovery.try_to_settle failed _ }
+
   began = Clock.monotonic()
   loop {
+    invariant recovery.try_to_settle never failed _
+
     time_left = wait - (Clock.monotonic() - began)
     match desk.admit(wanted) {
       :admitted(hold, admitted) => {
@@ -98,6 +102,8 @@ fn undo_change(desk: Desk, id: Id, wait: Duration) -> Outcome {
     (result == :ok) == any conclude_undo(shown) returned _ { shown.is_undone() }
   }
 
+  claim if succeeds and result != :ok { (result == :broken) == recovery.try_to_settle failed _ }
+
   began = Clock.monotonic()
 
   // An id is only called unknown if no record is damaged.
@@ -106,6 +112,8 @@ fn undo_change(desk: Desk, id: Id, wait: Duration) -> Outcome {
   }
 
   loop {
+    invariant recovery.try_to_settle never failed _
+
     time_left = wait - (Clock.monotonic() - began)
     match desk.take_back(named) {
       :begun(hold, turned) => {
@@ -159,6 +167,8 @@ fn leave_to_holder(id: Id) -> Outcome {
 
 // Returns :ok if all of the changes in its way are now settled.
 fn make_way(desk: Desk, wanted: Plan, blockers: [Change], wait: Duration) -> Outcome {
+  claim if succeeds { (result == :broken) == recovery.try_to_settle failed _ }
+
   for blocker in blockers {
     names = blocker.reserves(wanted.musicians).join(", ")
     Console.print("{wanted.id}: waiting for {blocker.plan.id}, which has reserved {names}")
@@ -263,6 +273,8 @@ fn conclude(mine: Change) -> Outcome {
 
 // To `undo`, it's a success that the change is undone.
 fn conclude_undo(mine: Change) -> Outcome {
+  claim (result == :ok) == mine.is_settled() and result != :broken
+
   outcome = conclude(mine)
   if outcome == :undone { :ok } else { outcome }
 }
@@ -280,6 +292,11 @@ fn perform(options: Options) -> Outcome {
   // Nothing is booked or canceled behind a phone call.
   claim before shell.run_step(_, now) { not is_behind_a_call(options.command, now) }
   claim before shell.undo_step(_, now) { not is_behind_a_call(options.command, now) }
+
+  // Forgetting a change runs no command, not even a check, and settles nothing.
+  claim if options.command is :forget(_) {
+    worker.take_turn never called and Desk.take_over never called
+  }
 
   // The commands that may try such a step again only take over the change that they name.
   claim before Desk.take_over(_, seen) {
