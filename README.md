@@ -19,6 +19,7 @@ Build it with `stet build`, and then, from this folder:
 |-|-|
 | `run FILE [--wait 5m]` | Settles or waits for the changes that have its musicians, and then carries this one out |
 | `undo CHANGE [--wait 5m]` | Takes back a finished change, or calls off an unsettled one |
+| `forget CHANGE` | Drops an undone change from the report, and frees its id |
 | `settle` | Finishes or undoes the changes that have no owner |
 | `settle CHANGE` | Does that for one change, and tries a step that's waiting for a phone call again |
 | `report [--as-is]` | Settles abandoned changes first, and shows each traveler's arrangements and the calls to make. With `--as-is` it only looks |
@@ -41,9 +42,9 @@ found in place but would then be undone keeps waiting. `report` leaves it alone.
 ## Taking a change back
 `undo` of a finished change settles or waits for the changes that have its musicians, as `run` does.
 Then it reserves them again, and undoes the steps that the change made, like any change that has turned
-back. Its id stays used. For those steps' rows, the report ignores what was said between the change and
-its taking back, and any later `from` that names the canceled booking. It goes back to what was on
-record before the change. That goes even for a change that's begun after the `undo`, since its file may
+back. Its id stays used until it's forgotten. For those steps' rows, the report goes back to what was on
+record before the change. It ignores what was said between the change and its taking back, and any later
+`from` that names the canceled booking, even in a change that's begun after the `undo`, whose file may
 be older. So **a booking that's made again by hand isn't shown** until a change makes it or finds it in
 place, and its row may say "nothing on record".
 
@@ -61,6 +62,20 @@ those latest first, which is the order to take them back in. A change rests on t
 later, is finished, and has a step, made or found in place, for the same musician and `kind` as a step
 that this one made itself. A step with no arrangement matches every kind. **No other dependence between
 changes is seen**, so a hotel can be taken back though a later freight is on its way there.
+
+## Forgetting a change
+`forget` is for a change that's undone, whatever the reason, and refuses any other with 2. It settles
+nothing, and doesn't wait for musicians. Any file with that id, even the same one, then runs as a new
+change, which adds to the old one's log.
+
+The report reads as if the change had never been run, except that **a booking that was taken back stays
+out of it**. A later `from` that names the booking is still ignored. If a change began between the
+booking and its `undo`, so is a step that found it in place, and there either name may be a part of the
+other, as with "Adler" and "Hotel Adler". A mention under any other name is taken for another booking,
+and shown. The record is kept for this in the desk's `forgotten/`, so leave it there.
+
+**Upgrade every assistant's rebook before the first `forget`.** An older one doesn't see `forgotten/`, so
+it can get the report wrong, and it exits with 5 if it was waiting for that change.
 
 ## Writing a change
 A change is a JSON file, like [demo/vienna.json](demo/vienna.json), with an `id`, its `musicians` and
@@ -137,6 +152,15 @@ Proved, of taking back:
 - Short of an irreversible step, a step's command is only run if a look for a call-off, after its check
   has ended and its start has been saved, finds none. That the look finds what `undo` recorded, and that
   the owner then turns back, are only tested.
+
+Proved, of forgetting:
+- `forget` moves or removes no file unless the change's record, as it's read after the desk's lock was
+  taken, says that it's undone. Which files those are, that it refuses nothing else, and how the report
+  then reads, are only tested.
+- It runs no command, not even a check, and takes over no change.
+- Whoever takes over a change that they saw earlier gets one with the same number, or an undone one. That
+  a new change with a forgotten id gets a new number, and that a waiting `undo` leaves it alone, are only
+  tested.
 
 Proved, of the report:
 - It never retries a change that's waiting for a phone call, and with `--as-is` it works on none.
