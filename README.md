@@ -123,12 +123,14 @@ Proved, of finishing and undoing:
   that the change made, unless it stops for a phone call or an error. That it ever ends is only tested.
 - An undo is only run for the last step still standing of those that the change made itself.
 - A change only gets past a step, or turns back from one that it has begun, on the word of that step's
-  check or of `confirm`. A check that times out or can't start gives no answer. That a killed one
-  gives none is only tested, since a shell passes on how it ended.
+  check or of `confirm`. A check that times out, is killed or can't start gives no answer, but all
+  that's proved of this is that rebook makes up no exit code.
 - Each command and undo follows a check of its own that found it needed, and is saved as started first.
   One that says it worked is saved as that before the next check.
-- `confirm` only counts for the step that's waiting for a call, and is saved before it's acted on. It
-  never takes a change past a step that may yet be undone, since only that step's check can.
+- `confirm` only counts for the step that's waiting for a call, and is saved before it's acted on.
+- `confirm … in-place` only takes a change past its last step, an irreversible one, or one after that.
+  Any other step's check has to agree. But **`undo` can leave a confirmed last step booked**: if its
+  check still says that it isn't in place, it's reported as undone, and nothing cancels it.
 - If a step is waiting for a call when its change is taken over, its command and its undo are only run
   by `confirm` or `settle CHANGE`, which take over no change but the one that they name. That the
   other commands still check it, and keep its reason, is only tested.
@@ -137,9 +139,9 @@ Proved, of sharing the desk:
 - A change is only admitted if none of the unsettled records that were read shares a musician with it.
   Every record in the listing is read, after the desk's lock has been taken.
 - Whoever takes over goes by the record as it's read after taking the change's lock.
-- Settling only stops early if a record can't be read. Otherwise it tries to take over each unsettled
-  change that it was given, and the command counts as failed if one couldn't be worked on, unless it's
-  an `undo` that succeeds. That this change keeps its musicians, and what's printed about it, are only
+- When several changes are to be settled, each gets its turn, unless a record can't be read.
+- If one of them can't be worked on, the command counts as failed, unless it's an `undo` whose own change
+  ends up undone. That the troubled change keeps its musicians, and what's printed about it, are only
   tested.
 - Whether two names are the same, which files are listed and locked, and that the locks keep others
   out, are only tested. So it's only tested that a dead owner's commands are gone before a takeover.
@@ -158,13 +160,14 @@ Proved, of forgetting:
   taken, says that it's undone. Which files those are, that it refuses nothing else, and how the report
   then reads, are only tested.
 - It runs no command, not even a check, and takes over no change.
-- Whoever takes over a change that they saw earlier gets one with the same number, or an undone one. That
-  a new change with a forgotten id gets a new number, and that a waiting `undo` leaves it alone, are only
-  tested.
+- Somebody who was waiting for a forgotten change never takes over a new one with its id by mistake, as
+  long as the two records have different serial numbers. That they do, and that a waiting `undo` doesn't
+  call off the new one, are only tested.
 
 Proved, of the report:
 - It never retries a change that's waiting for a phone call, and with `--as-is` it works on none.
-- It only fails if the records can't be listed or read, or it can't be printed.
+- It's always printed, unless the desk can't be opened or locked, a record can't be read (even a
+  forgotten one), or the output can't be written.
 - What it prints has every change's phone call, if its record needs one, with the step and whom to call.
   The rest of the call's wording is only tested.
 - If a change is at a step whose command or undo has been begun, or that needs a call, that
