@@ -1381,3 +1381,51 @@ test "an undo that's waiting for its musicians doesn't take back a new change wi
     expect Suppliers.history == all_runs("tour")[..2]
   })
 }
+
+// The tour's only step has booked a room, which the hotel is slow to list, so it needs a call.
+fn with_unlisted_room(scene: fn()) {
+  with_desk(() => {
+    steps: List<Step> = [sample_step("tour", "hotel")]
+    write_file("tour", json.encode(Plan { id: "tour", musicians: ["Ben"], steps }))
+    Suppliers.troubles["run tour/hotel"] = :lags
+    expect rebook("run tour").exit_code == 3
+    expect rebook("report").stdout.contains("Ask:  to have it canceled")
+    scene()
+  })
+}
+
+test "a last step that turns up while it's being canceled by phone keeps waiting" {
+  with_unlisted_room(() => {
+    Suppliers.unlisted = []
+    waiting = """
+      tour: taking over at hotel
+      tour: needs a phone call (hotel: its command was said to have worked, but its check disagrees)
+
+      """
+    (command, exit_code, stdout): (Text, Int, Text) = each(
+      ("settle", 3, waiting),
+      ("run tour", 3, waiting),
+      ("undo tour", 3, "{calling_off}{waiting}"),
+      (
+        "run gala",
+        4,
+        "gala: waiting for tour, which has reserved Ben\n{waiting}"
+          + "gala: not started, since its musicians are still reserved\n",
+      ),
+    )
+    expect rebook(command) == CommandResult { exit_code, stdout }
+    expect Suppliers.history == ["run tour/hotel"]
+
+    Suppliers.booked = []
+    expect rebook("confirm tour hotel not-in-place").exit_code == 0
+    expect rebook("report").stdout.contains("hotel  old hotel\n")
+  })
+}
+
+test "a last step that was to be canceled by phone is still finished on request" {
+  with_unlisted_room(() => {
+    Suppliers.unlisted = []
+    ran = rebook(each("confirm tour hotel in-place", "settle tour"))
+    expect ran.exit_code == 0 and ran.stdout.ends_with("tour: finished\n")
+  })
+}
