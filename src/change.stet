@@ -91,6 +91,14 @@ pub spec fn Change.is_awaiting_call(self, at: Int?) -> Bool {
   @problem is not none and @position() == at
 }
 
+// Whether a phone call is to have the current step canceled. It is, unless that step or an earlier
+// one is irreversible.
+pub spec fn Change.is_awaiting_cancellation(self) -> Bool {
+  @problem is not none
+    and @position() is some(at)
+    and every up_to in 0..=at { not @plan.steps[up_to].irreversible }
+}
+
 // Those of these musicians whom it keeps out of other changes.
 pub fn Change.reserves(self, musicians: [Label]) -> List<Label> {
   if @is_settled() { [] } else { in_both(@plan.musicians, musicians) }

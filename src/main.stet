@@ -293,6 +293,13 @@ fn perform(options: Options) -> Outcome {
   claim before shell.run_step(_, now) { not is_behind_a_call(options.command, now) }
   claim before shell.undo_step(_, now) { not is_behind_a_call(options.command, now) }
 
+  // While a call is to have a step canceled, it's only counted as done at the user's request.
+  claim before Change.move_on(now) {
+    now.is_unwinding
+      or not now.is_awaiting_cancellation()
+      or options.command is :confirm(_, _, _) | :settle(some(_))
+  }
+
   // Forgetting a change runs no command, not even a check, and settles nothing.
   claim if options.command is :forget(_) {
     worker.take_turn never called and Desk.take_over never called

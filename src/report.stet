@@ -262,13 +262,7 @@ fn phone_call(change: Change, problem: Str) -> Text {
 
   id = change.plan.id
   step = change.step()
-  (request, answer) = if change.is_committed() {
-    ("to have it put in place, since the change can't be undone", "in-place")
-  } else if step.irreversible {
-    ("whether it went through, which decides the whole change", "in-place (or not-in-place)")
-  } else {
-    ("to have it canceled if it went through", "not-in-place")
-  }
+  (request, answer) = request_and_answer(change)
 
   // Without `--`, a name that starts with a hyphen would be read as an option.
   separator = if id.starts_with("-") or step.name.starts_with("-") { "-- " } else { "" }
@@ -280,4 +274,20 @@ fn phone_call(change: Change, problem: Str) -> Text {
         Then: rebook --desk FOLDER confirm {separator}{shlex.join([id, step.name])} {answer}
 
     """
+}
+
+// What to ask for on the phone, and what to tell `confirm` afterward.
+fn request_and_answer(change: Change) -> (Text, Text) {
+  // It asks for a step to be canceled just when the other commands expect that.
+  claim if change.problem is not none {
+    (result.1 == "not-in-place") == change.is_awaiting_cancellation()
+  }
+
+  if change.is_committed() {
+    ("to have it put in place, since the change can't be undone", "in-place")
+  } else if change.step().irreversible {
+    ("whether it went through, which decides the whole change", "in-place (or not-in-place)")
+  } else {
+    ("to have it canceled if it went through", "not-in-place")
+  }
 }

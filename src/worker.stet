@@ -50,6 +50,11 @@ pub fn work_on(desk: Desk, hold: Hold, edit change: Change, role: Role, may_retr
     may_retry or not (old change).is_awaiting_call(now.position())
   }
 
+  // Nor does it count a step as done while a call is to have it canceled.
+  claim before Change.move_on(now) {
+    may_retry or now.is_unwinding or not now.is_awaiting_cancellation()
+  }
+
   var failure: Ending? = none
   while not change.is_settled() {
     invariant if not may_retry and (old change).problem is not none {
