@@ -16,7 +16,7 @@
 6. Nobody takes over a change while its owner, or any command that it started, is still running.
 7. The report never shows a doubtful arrangement as certain, and leaves out no phone call.
 8. While a step waits for a phone call, its command and its undo are only run by `confirm`, or by a
-   `settle` that names its change.
+   `settle` that names its change. If the call is to have it canceled, only those two count it as done.
 9. A change that can't be worked on keeps its musicians reserved, and never keeps another change from
    being settled or a phone call from being reported.
 10. A change is never taken back from under one that rests on it, even if that one runs at the same

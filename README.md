@@ -3,7 +3,8 @@
 Runs an orchestra's multistep travel changes on Linux, keeping the musicians reserved in a shared
 folder, the *desk*. If a change's owner dies, whoever meets its claim settles it first: forward if
 it's past its irreversible step, and otherwise undone in reverse order. A change with every step in
-place is finished, even if it has no irreversible step and its owner died in the last one.
+place is finished, even if it has no irreversible step and its owner died in the last one, unless a
+phone call is to have that step canceled.
 
 ## Try it
 Build it with `stet build`, and then, from this folder:
@@ -36,8 +37,9 @@ starts nothing.
 
 While a step waits for a phone call, only `confirm` and `settle CHANGE` run its command or its undo.
 **`settle CHANGE` is for when nobody is making the call**, or both could book it. `run`, `undo` and a
-plain `settle` only run its check, and carry on if that gets the change past the step. A step that's
-found in place but would then be undone keeps waiting. `report` leaves it alone.
+plain `settle` only run its check, and carry on if that gets the change past the step. If the call is to
+have a step canceled, it keeps waiting though they find it in place, even if it's the last. `report`
+leaves it alone.
 
 ## Taking a change back
 `undo` of a finished change settles or waits for the changes that have its musicians, as `run` does.
@@ -134,6 +136,7 @@ Proved, of finishing and undoing:
 - If a step is waiting for a call when its change is taken over, its command and its undo are only run
   by `confirm` or `settle CHANGE`, which take over no change but the one that they name. That the
   other commands still check it, and keep its reason, is only tested.
+- While the report's call is to have a step canceled, only those two count it as done.
 
 Proved, of sharing the desk:
 - A change is only admitted if none of the unsettled records that were read shares a musician with it.

@@ -200,16 +200,18 @@ pub fn Change.note_problem(edit self, take problem: Text) {
   @problem = problem
 }
 
-// Whether the current step would be there to stay, once the change had got past it.
+fn Change.can_cancel_step(self) -> Bool { not (@is_committed() or @step().irreversible) }
+
+// Whether nobody would undo the current step unasked, once the change had got past it.
 fn Change.is_step_final(self) -> Bool {
-  @is_committed() or @step().irreversible or @passed.size + 1 == @plan.steps.size
+  not @can_cancel_step() or @passed.size + 1 == @plan.steps.size
 }
 
-// Whether this move would lead to running the command or the undo of a step that's waiting for a
-// phone call. A successor undoes a step as soon as it's past it, unless that step is final.
+// Whether this move would run the command or the undo of a step that's waiting for a phone call, or
+// count it as done while that call is canceling it.
 pub fn Change.would_cross_call(self, move: Move) -> Bool {
   @problem is not none
-    and (move == :run_command or (move == :move_on and not @is_unwinding and not @is_step_final()))
+    and (move == :run_command or (move == :move_on and not @is_unwinding and @can_cancel_step()))
 }
 
 // Takes in a person's word on the current step. It never runs a command by itself.

@@ -90,7 +90,7 @@ spec fn is_done_with(change: Change, at: Int) -> Bool {
   if change.is_unwinding {
     change.passed.get(at) != :made
   } else {
-    at < change.passed.size and (change.is_committed() or change.is_settled())
+    at < change.passed.size and change.is_committed()
   }
 }
 
