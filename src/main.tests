@@ -1429,3 +1429,52 @@ test "a last step that was to be canceled by phone is still finished on request"
     expect ran.exit_code == 0 and ran.stdout.ends_with("tour: finished\n")
   })
 }
+
+const disputed = """
+  tour: needs a phone call (hotel: a phone call found it in place, but its check disagrees)
+
+  """
+
+test "undo doesn't leave a room booked that was confirmed by phone, and is still unlisted" {
+  with_unlisted_room(() => {
+    expect rebook("confirm tour hotel in-place").exit_code == 0
+    expect rebook("undo tour") == CommandResult {
+      exit_code: 3,
+      stdout: "tour: turning back: taken back on request\n{disputed}",
+    }
+
+    shown = rebook("report").stdout
+    expect shown.contains("UNCONFIRMED: tour hotel") and shown.contains("Ask:  to have it canceled")
+
+    // Being listed for a while isn't enough.
+    if each(false, true) {
+      Suppliers.unlisted = []
+      expect rebook("settle").exit_code == 3
+      Suppliers.unlisted = ["tour/hotel"]
+    }
+
+    expect rebook(each("settle", "settle tour", "run tour", "undo tour", "run gala")).stdout
+      .contains(disputed)
+
+    // Either it shows up and can be undone, or it's canceled by phone.
+    if each(false, true) {
+      Suppliers.unlisted = []
+      expect rebook("settle tour").exit_code == 0
+    } else {
+      Suppliers.booked = []
+      expect rebook("confirm tour hotel not-in-place") == CommandResult { stdout: taken_back }
+    }
+
+    expect Suppliers.booked.is_empty()
+  })
+}
+
+test "confirm doesn't call a room undone when it's told that the room is still booked" {
+  with_finished_tour(() => {
+    Suppliers.troubles["undo tour/hotel"] = each(:refuses, :lies)
+    expect rebook("undo tour").exit_code == 3
+    Suppliers.unlisted = ["tour/hotel"]
+    expect rebook("confirm tour hotel in-place") == CommandResult { exit_code: 3, stdout: disputed }
+    expect Suppliers.booked == ["tour/coach", "tour/hotel"]
+  })
+}
