@@ -1478,3 +1478,64 @@ test "confirm doesn't call a room undone when it's told that the room is still b
     expect Suppliers.booked == ["tour/coach", "tour/hotel"]
   })
 }
+
+// Before each request, the hotel's listing shows the room or doesn't, and there may be a hitch.
+data Turn { request: Request, is_listed: Bool, hitch: Hitch? }
+type Turns = List<Turn> where 2 <= it.size <= 7
+type Request = phone | undo | run | settle | settle_by_name
+type Hitch = undo_fails | undo_lies | check_fails
+
+test "whatever a listing shows and whoever settles, the phone call is heeded" (
+  turns: Turns,
+  is_last_step: Bool,
+) {
+  with_desk(() => {
+    var plan = reversible_plan()
+    if not is_last_step { plan.steps.push(sample_step("tour", "meal")) }
+    write_file("tour", json.encode(plan))
+    Suppliers.troubles["run tour/hotel"] = :lags
+    expect rebook("run tour").exit_code == 3
+
+    // The hotel has said that it's booked, and nobody has tried to cancel it since.
+    var is_confirmed = false
+    for turn in turns {
+      command: Text = match turn.request {
+        :phone => true_answer() else continue
+        :undo => "undo tour"
+        :run => "run tour"
+        :settle => "settle"
+        :settle_by_name => "settle tour"
+      }
+
+      was_waiting = booking_to_call_about() == :hotel
+
+      // With no phone call to go by, nobody could know that the listing is wrong.
+      if turn.request == :phone { is_confirmed = command.ends_with("hotel in-place") }
+      Suppliers.unlisted = if is_confirmed and not turn.is_listed { ["tour/hotel"] } else { [] }
+      (Suppliers.asked, Suppliers.troubles) = ([], Map())
+      match turn.hitch {
+        some(:undo_fails) => Suppliers.troubles["undo tour/hotel"] = :refuses
+        some(:undo_lies) => Suppliers.troubles["undo tour/hotel"] = :lies
+        some(:check_fails) => Suppliers.troubles["check tour/hotel"] = :refuses
+        none => {}
+      }
+
+      printed = rebook(command).stdout
+      was_undo_run = Suppliers.asked.has("undo tour/hotel")
+      if was_waiting and turn.request is :undo | :run | :settle {
+        expect not was_undo_run and not printed.contains("hotel: done")
+      }
+
+      if was_undo_run { is_confirmed = false }
+      shown = rebook("report --as-is").stdout
+      if is_confirmed {
+        expect shown.contains("tour, hotel: call") or shown.contains("hotel  tour hotel\n")
+      }
+
+      // And no call is asked for once the room has been canceled and that has been checked.
+      if was_undo_run and not Suppliers.booked.has("tour/hotel") {
+        expect Suppliers.booked.is_empty() and printed.contains("tour: undone (")
+      }
+    }
+  })
+}
