@@ -26,6 +26,8 @@
 12. The report never goes on showing a booking that was taken back.
 13. Only a change that's undone is ever forgotten.
 14. Forgetting a change never books or cancels anything.
+15. A booking that's confirmed in place is only reported undone after a later undo, or
+    `confirm … not-in-place`.
 
 ## Other rules
 - A step is checked before its first run too. If it's in place already, it's skipped and never undone,
@@ -33,7 +35,8 @@
 - A command that failed counts as done if its check says so. One that succeeded while its check
   disagrees needs a phone call, and isn't repeated until `confirm` says that it was wrong.
 - If `confirm` finds a step in place that then has to be undone, its check has to see it too. Until it
-  does, the step needs a phone call, to have it canceled.
+  does, the step needs a phone call, to have it canceled. After that, an undo counts as run even if it
+  fails or is interrupted, from the moment that it's saved as started, but not if it can't be started.
 - A check that can't tell needs a phone call, unless the step wasn't begun and the change can turn back.
 - A failed undo, or a failed step past the irreversible one, needs a phone call. Each `settle CHANGE`
   tries it once more. Once that try has begun, the step isn't waiting any longer, so if it's cut

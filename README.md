@@ -41,6 +41,11 @@ plain `settle` only run its check, and carry on if that gets the change past the
 have a step canceled, it keeps waiting though they find it in place, even if it's the last. `report`
 leaves it alone.
 
+On the way back, a check's 3 doesn't overrule `confirm … in-place`. The step needs a call to have it
+canceled, until `confirm … not-in-place`, or until its check sees it and its undo is run.
+**Upgrade every assistant's rebook before the next `confirm`.** An older one reports a record that
+remembers such a call as damaged. And **a `confirm` that an older one took isn't remembered**.
+
 ## Taking a change back
 `undo` of a finished change settles or waits for the changes that have its musicians, as `run` does.
 Then it reserves them again, and undoes the steps that the change made, like any change that has turned
@@ -131,8 +136,10 @@ Proved, of finishing and undoing:
   One that says it worked is saved as that before the next check.
 - `confirm` only counts for the step that's waiting for a call, and is saved before it's acted on.
 - `confirm … in-place` only takes a change past its last step, an irreversible one, or one after that.
-  Any other step's check has to agree. But **`undo` can leave a confirmed last step booked**: if its
-  check still says that it isn't in place, it's reported as undone, and nothing cancels it.
+  Any other step's check has to agree.
+- If that step may yet be undone, the record remembers the call, and doesn't count the step as undone
+  while it does. Only another `confirm` ends that, or saving its undo as started once its check has seen
+  it. That an undo which then can't be started doesn't count is only tested.
 - If a step is waiting for a call when its change is taken over, its command and its undo are only run
   by `confirm` or `settle CHANGE`, which take over no change but the one that they name. That the
   other commands still check it, and keep its reason, is only tested.

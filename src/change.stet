@@ -28,6 +28,10 @@ pub type Change {
   // If it was taken back on request, the number of the last change that could have met its
   // bookings.
   pub readonly taken_back_after: Int? = none,
+
+  // The position of a step that a phone call has found in place, and that may yet be undone. It's
+  // none again once that step's undo is begun.
+  pub readonly confirmed_step: Int? = none,
 }
   claim @passed.size <= @plan.steps.size
 
@@ -45,6 +49,13 @@ pub type Change {
   // allow(slow-guard): a change has few steps, and each costs several processes.
   claim every later in 0..@passed.size {
     every earlier in 0..later { @passed[earlier] != :undone or @passed[later] != :made }
+  }
+
+  // A step that a phone call found in place isn't called undone. That word stands until another
+  // call, or until its undo is begun.
+  claim if @confirmed_step is some(at) { @passed.get(at) != :undone }
+  claim every method except [accept_word, note_confirmation, note_start] {
+    @confirmed_step == old @confirmed_step
   }
 
   // There's no way back from an irreversible step, nor from turning back.
@@ -119,10 +130,22 @@ pub fn Change.step(self) -> read Step {
   @plan.steps[@position() else panic("a settled change has no current step")]
 }
 
+pub fn Change.is_step_confirmed(self) -> Bool { @confirmed_step is some(at) and @position() == at }
+
+// Whether the check calls a step gone that a phone call found in place. Its listing may only lag.
+pub fn Change.disputes(self, finding: Finding) -> Bool {
+  @is_unwinding and finding == :not_in_place and @is_step_confirmed()
+}
+
 // What to do about the current step, which has just been checked. `has_failed` says that this
 // invocation has already tried its command in vain.
 pub fn Change.next_move(self, finding: Finding, has_failed: Bool) -> Move {
-  claim (result == :move_on) == (finding == if @is_unwinding { :not_in_place } else { :in_place })
+  claim if @disputes(finding) {
+    result == :phone
+  } else {
+    (result == :move_on) == (finding == if @is_unwinding { :not_in_place } else { :in_place })
+  }
+
   claim if result == :run_command { finding != :unknown and @attempt != :reported }
 
   // A step that may have gone through, which may be the irreversible one, is never left behind.
@@ -137,7 +160,7 @@ pub fn Change.next_move(self, finding: Finding, has_failed: Bool) -> Move {
 
   // It only stops for a call if a check or a command has let it down, and turning back won't do.
   claim if result == :phone and finding != :unknown and @attempt != :reported {
-    has_failed and (@is_unwinding or @is_committed())
+    @disputes(finding) or (has_failed and (@is_unwinding or @is_committed()))
   }
 
   may_turn_back = not @is_unwinding and not @is_committed()
@@ -145,6 +168,7 @@ pub fn Change.next_move(self, finding: Finding, has_failed: Bool) -> Move {
     return if may_turn_back and @attempt == :untouched { :turn_back } else { :phone }
   }
 
+  if @disputes(finding) { return :phone }
   if (finding == :in_place) != @is_unwinding { return :move_on }
   match @attempt {
     :untouched => :run_command
@@ -157,6 +181,8 @@ pub fn Change.next_move(self, finding: Finding, has_failed: Bool) -> Move {
 
 // The current step is in place or, if the change is unwinding, gone.
 pub fn Change.move_on(edit self) {
+  proved require not (@is_unwinding and @is_step_confirmed())
+
   // A step only counts as the change's own if the change started its command.
   claim if not @is_unwinding {
     @passed == old @passed + [if old @attempt == :untouched { Fate.found } else { Fate.made }]
@@ -191,8 +217,15 @@ pub fn Change.needs_its_owner(self) -> Bool {
   not (@is_unwinding or @is_committed() or @is_settled()) and @attempt == :untouched
 }
 
-pub fn Change.note_start(edit self) { (@attempt, @problem) = (:started, none) }
+pub fn Change.note_start(edit self) {
+  claim @confirmed_step == old @confirmed_step or (@is_unwinding and (old self).is_step_confirmed())
+
+  (@attempt, @problem) = (:started, none)
+  if @is_unwinding and @is_step_confirmed() { @confirmed_step = none }
+}
+
 pub fn Change.note_success(edit self) { @attempt = :reported }
+pub fn Change.note_confirmation(edit self) { @confirmed_step = @position() }
 
 pub fn Change.note_problem(edit self, take problem: Text) {
   proved require not @is_settled()
@@ -221,8 +254,12 @@ pub fn Change.accept_word(edit self, is_in_place: Bool) {
   claim (@passed != old @passed)
     == if old @is_unwinding { not is_in_place } else { is_in_place and (old self).is_step_final() }
 
-  // Only its check can tell when a step has been undone, and that's worthless if the check never
-  // saw it in place. So a step that may yet be undone is never got past on a person's word.
+  // The record remembers a booking that may yet be undone, so that no check can deny it then.
+  claim if is_in_place and (old self).is_awaiting_cancellation() {
+    @confirmed_step == (old self).position()
+  }
+
+  // A step that a successor would undo at once is never got past on a person's word.
   claim if @passed.size > old @passed.size { @is_committed() or @is_settled() }
 
   // If it stays at the step, the record still says whether this change began it.
@@ -231,6 +268,8 @@ pub fn Change.accept_word(edit self, is_in_place: Bool) {
       and (@attempt == :reported)
         == (old @attempt != :untouched and is_in_place and not @is_unwinding)
   }
+
+  if is_in_place and @can_cancel_step() { @note_confirmation() } else { @confirmed_step = none }
 
   if is_in_place and not @is_unwinding and not @is_step_final() {
     // It needs another call, unless its check now agrees.

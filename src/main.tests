@@ -1539,3 +1539,32 @@ test "whatever a listing shows and whoever settles, the phone call is heeded" (
     }
   })
 }
+
+test "a confirmed room that was listed once isn't called undone when it's dropped again" {
+  with_desk(() => {
+    Suppliers.troubles["run tour/hotel"] = :lags
+    expect rebook("run tour").exit_code == 3
+    Suppliers.unlisted = []
+    caller = start_until("confirm tour hotel in-place", "check tour/hotel", :dawdles)
+    Suppliers.unlisted = ["tour/hotel"]
+    expect caller.wait_for_exit(1h) == 3 and caller.stdout().ends_with(disputed)
+  })
+}
+
+test "a confirmed room's undo counts if it's cut short, but not if it can't be started" {
+  with_unlisted_room(() => {
+    expect rebook("confirm tour hotel in-place").exit_code == 0
+    Suppliers.unlisted = []
+    if each(false, true) {
+      start_until("undo tour", "undo tour/hotel", :acts_and_hangs).signal(:kill)
+      expect rebook("settle").stdout.ends_with(taken_back)
+    } else {
+      undoer = start_until("undo tour", "check tour/hotel", :dawdles)
+      deny(["desk/logs/tour.log"])
+      expect undoer.wait_for_exit(1h) == 5
+      deny([])
+      Suppliers.unlisted = ["tour/hotel"]
+      expect rebook("settle").stdout.ends_with(disputed)
+    }
+  })
+}

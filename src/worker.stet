@@ -136,6 +136,12 @@ fn take_turn(
         and after Desk.save(_, _, _) returned _ { Hold.is_called_off called })
   }
 
+  // What a phone call found only stops counting once the check has seen that step too.
+  claim before Change.note_start(now) {
+    not now.is_unwinding
+      or (last shell.check_step(_, checked) returned :exited(0) and checked == now)
+  }
+
   // Nothing is booked on the way back. Nothing is undone past an irreversible step, and what's
   // undone is the last step still standing of those that this change made.
   claim before shell.run_step(_, now) { not now.is_unwinding }
@@ -192,16 +198,27 @@ fn run_command(desk: Desk, hold: Hold, edit change: Change) -> Ending? {
   }
 
   ending = if change.is_unwinding {
-    shell.undo_step(hold, change)
+    shell.undo_step(hold, change) catch e {
+      keep_confirmation(desk, hold, edit change, unbegun)
+      fail e
+    }
   } else {
     shell.run_step(hold, change)
   }
 
+  if ending is :broke(_) { keep_confirmation(desk, hold, edit change, unbegun) }
   if ending != :exited(0) { return ending }
 
   change.note_success()
   desk.save(hold, change)
   none
+}
+
+// The undo may never have started, so what a phone call found before it still stands.
+fn keep_confirmation(desk: Desk, hold: Hold, edit change: Change, unbegun: Change) {
+  if not unbegun.is_step_confirmed() { return }
+  change.note_confirmation()
+  desk.save(hold, change)
 }
 
 fn heed_call_off(desk: Desk, hold: Hold, edit change: Change) {
@@ -231,8 +248,13 @@ fn achievement(change: Change) -> Text {
 
 // Why the current step can't be got past.
 fn explain(change: Change, checked: Ending, failure: Ending?) -> Text {
-  if shell.finding_of(checked) == :unknown {
+  finding = shell.finding_of(checked)
+  if finding == :unknown {
     return "its check {checked.describe()}, and didn't answer 0 or 3"
+  }
+
+  if change.disputes(finding) {
+    return "a phone call found it in place, but its check disagrees"
   }
 
   command = if change.is_unwinding { "its undo command" } else { "its command" }
