@@ -260,6 +260,34 @@ test "a change that found its own booking doesn't bring it back" {
   expect hotel_row([undone(tour, after: 1)]) == if found == "Post" { "Post" } else { no_details }
 }
 
+// Ana's step has booked the 10:00 coach, and a second step, for this musician, has found it.
+fn shared_coach(finder: Label) -> Change {
+  var plan = sample_plan("tour", ["Ana", "Bo"])
+  plan.steps[0].arrangement = Arrangement { kind: "coach", from: "08:00", to: "10:00" }
+  plan.steps[1].arrangement = Arrangement { kind: "coach", from: "08:00", to: "10:00" }
+  (plan.steps[0].musicians, plan.steps[1].musicians) = (["Ana"], [finder])
+  var tour = after_steps(plan, 1)
+  tour.move_on()
+  tour
+}
+
+fn coach_rows(changes: [Change], forgotten: [Change] = []) -> List<Text> {
+  render(changes, forgotten)
+    .lines()
+    .filter_map(line => copy (try line.strip_prefix("    coach")).trim())
+}
+
+test "a step that found its own change's booking is shown like the step that made it" {
+  (finder, count): (Label, Int) = each(("Bo", 2), ("Ana", 1))
+  var tour = shared_coach(finder)
+  if each(false, true) { tour.take_back(1) } else { tour.turn_back("a test") }
+  expect coach_rows([tour]) == List.filled(count, "10:00 (to be undone)")
+  tour.note_start()
+  expect coach_rows([tour]) == List.filled(count, "UNCONFIRMED: 10:00, or else 08:00")
+  tour.move_on()
+  expect coach_rows([tour]) == List.filled(count, "08:00")
+}
+
 // The row that one undone change leaves, if change 2's Adler was taken back after change 3.
 fn row_after_forgetting(number: Int, to: Label, from: Label?, fate: Fate) -> Text {
   strike = undone(hotel_move(2, "The Adler", from: "Krone"), after: 3)
