@@ -1,5 +1,5 @@
 import ./change { Fate }
-import ./plan { Label, Plan }
+import ./plan { Label, Plan, Step }
 import ./samples { sample_plan, sample_step }
 import ./undoable
 
@@ -372,4 +372,67 @@ test "through any moves and undos, no needed booking is lost, and none that's go
 
 fn house_of(change: Change) -> Text {
   change.plan.steps[0].arrangement?.to else panic("a move has an arrangement")
+}
+
+type Party = ana | bo | both
+data Stay { party: Party, house: House, is_in_capitals: Bool }
+type Stays = List<Stay> where 2 <= it.size <= 6
+
+fn Party.names(self) -> List<Label> {
+  match self {
+    :ana => ["Ana"]
+    :bo => ["Bo"]
+    :both => ["Ana", "Bo"]
+  }
+}
+
+// A finished change with a step for each stay, which books its house unless that's booked already.
+fn book_stays(number: Int, stays: [Stay], edit booked: List<House>) -> Change {
+  steps = List.filled_by(stays.size, at => {
+    stay = stays[at]
+    to = if stay.is_in_capitals { stay.house.name.upper_ascii() } else { stay.house.name }
+    Step {
+      ..sample_step("c{number}", "{at}"),
+      arrangement: Arrangement { kind: "hotel", to },
+      musicians: stay.party.names(),
+    }
+  })
+
+  var change = Change.new(number, Plan { id: "c{number}", musicians: ["Ana", "Bo"], steps })
+  for stay in stays {
+    if not booked.has(stay.house) { change.note_start() }
+    booked.push_unique(stay.house)
+    change.move_on()
+  }
+
+  change
+}
+
+fn hotel_of(name: Str, changes: [Change], forgotten: [Change] = []) -> Text {
+  traveler = travelers(changes, forgotten).get(name_key(name)) else return no_details
+  traveler.entries.get("hotel")?.text() else no_details
+}
+
+// The Post was booked before the change began, so it's the one house that stays.
+test "whoever shares a change's bookings, none is shown as certain on the way back" (
+  stays: Stays,
+  is_taken_back: Bool,
+) {
+  var booked: List<House> = [:post]
+  var change = book_stays(1, stays, edit booked)
+  if is_taken_back { change.take_back(1) } else { change.turn_back("a test") }
+  name: Label = each("Ana", "Bo")
+  own = stays.filter(stay => stay.party.names().has(name)).map(stay => stay.house)
+  while change.position() is some(at) {
+    row = hotel_of(name, [change]).lower_ascii()
+    expect row is "post" | "nothing on record"
+      or booked.any(house => house != :post and row == "{house.name} (to be undone)")
+
+    change.note_start()
+    expect hotel_of(name, [change]).starts_with("UNCONFIRMED: ") == own.has(stays[at].house)
+    booked.retain(house => house != stays[at].house)
+    change.move_on()
+  }
+
+  expect hotel_of(name, [change]).lower_ascii() == if own.has(:post) { "post" } else { no_details }
 }
