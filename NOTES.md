@@ -76,5 +76,4 @@
 - If somebody still has a finished change's lock, `undo` waits for it. If `--wait` runs out, it says
   that somebody is working on it, and exits with 4.
 - Taking back a step with no arrangement changes no row of the report.
-- A step that a taken-back change found in place is still shown, unless an earlier step of that change
-  had made the same arrangement.
+- If several earlier steps made what a step found, it's shown like the last of them that still stands.

@@ -104,6 +104,12 @@ as in "Lina (oboe)".
 A traveler has one arrangement of each `kind`, and the report shows the latest. To see two hotels, give
 them different kinds, such as "Vienna hotel" and "Graz hotel".
 
+Once a change turns back, a step that it found in place is shown like an earlier step of its own that made
+the same `kind` and `to`, marks included, whoever that was for. Any other found step is still shown.
+This goes by names, which match as musicians' do. So **give one booking one name, and two bookings two**.
+If Bo's step finds Ana's "10:00" coach as "10 am", he's still shown on it once it's canceled. If he has a
+"10:00" coach of his own, it goes from the report with hers.
+
 Commands are shell lines. They run in the desk, with no input, and with `REBOOK_CHANGE`, `REBOOK_STEP`
 and `REBOOK_MUSICIANS` (one on each line) set. What they print goes to the desk's `logs/ID.log`. One
 that prompts at the terminal, as for a password, is ended and counts as failed.
@@ -183,7 +189,7 @@ Proved, of the report:
 - If a change is at a step whose command or undo has been begun, or that needs a call, that
   arrangement is marked UNCONFIRMED for each of the step's musicians, whatever steps come after it.
   Laying out a traveler's rows is only tested, and so are what they name and the other marks, such as
-  "planned" and "to be undone".
+  "planned", "to be undone" and those of a step that found its own change's booking.
 
 Checked at run time: each change file and each record is tested against its rules as it's read, such as
 that a step that may have to be undone has an undo command.

@@ -107,10 +107,35 @@ fn replay(edit everyone: Travelers, change: Change, traces: Traces) {
     if not change.is_settled() { traveler.reserved_by = change.plan.id }
   }
 
-  for at in 0..change.plan.steps.size { replay_step(edit everyone, change, at, traces) }
+  for at, origin in origins(change) { replay_step(edit everyone, change, at, origin, traces) }
 }
 
-fn replay_step(edit everyone: Travelers, change: Change, at: Int, traces: Traces) {
+// For each step, the position of the one that it's shown like. That's its own, unless the change
+// has turned back, and the step only found what an earlier one had made. If several had, it's the
+// last of those that still stand.
+fn origins(change: Change) -> List<Int> {
+  claim result.size == change.plan.steps.size
+  claim every at, origin in result { origin == at or change.passed.get(at) == :found }
+
+  var positions = List.filled_by(change.plan.steps.size, at => at)
+  if not change.is_unwinding { return positions }
+
+  var makers = Map<(Text, Text), Int>()
+  for at, fate in change.passed {
+    arrangement = change.plan.steps[at].arrangement else continue
+    booking = (name_key(arrangement.kind), name_key(arrangement.to))
+    if fate == :found {
+      positions[at] = makers.get(booking) else at
+    } else if fate == :made or not makers.has(booking) {
+      makers[booking] = at
+    }
+  }
+
+  positions
+}
+
+fn replay_step(edit everyone: Travelers, change: Change, at: Int, origin: Int, traces: Traces) {
+  proved require origin == at or change.passed.get(at) == :found
   claim keeps_marks(old everyone, everyone)
   claim marks_doubt(everyone, change, at)
 
@@ -130,8 +155,8 @@ fn replay_step(edit everyone: Travelers, change: Change, at: Int, traces: Traces
       traces: traces.get((name_key(name), kind)) else [],
     })
 
-    if not entry.is_outdated(change, at, arrangement) { entry.apply(change, at, arrangement) }
-    entry.note_taking_back(change, at, arrangement)
+    if not entry.is_outdated(change) { entry.apply(change, at, origin, arrangement) }
+    entry.note_taking_back(change, origin, arrangement)
   }
 }
 
@@ -172,17 +197,11 @@ spec fn is_marked(everyone: Travelers, name: Text, kind: Text) -> Bool {
     and entry.is_unconfirmed
 }
 
-// Whether this step only tells of how things stood before an earlier one was taken back.
-fn Entry.is_outdated(self, change: Change, at: Int, arrangement: Arrangement) -> Bool {
+// Whether this change only tells of how things stood before an earlier one was taken back.
+fn Entry.is_outdated(self, change: Change) -> Bool {
   last_outdated = @outdated_up_to else return false
-  if change.number > last_outdated { return false }
-  if @latest_change != change.plan.id { return change.is_undone() }
-
-  // The change that's taken back may have found what it had just made.
-  change.passed.get(at) == :found and @is_canceled(arrangement.to)
+  change.number <= last_outdated and @latest_change != change.plan.id and change.is_undone()
 }
-
-fn Entry.is_canceled(self, booking: Str) -> Bool { @canceled.has(name_key(booking)) }
 
 // Whether `change` met this booking before it was taken back, and its maker forgotten. It may have
 // a longer or a shorter name there, such as "the Adler, room 4".
@@ -208,9 +227,10 @@ fn Entry.note_taking_back(edit self, change: Change, at: Int, arrangement: Arran
   }
 }
 
-// Takes in the step at `at`, whose arrangement is of this entry's kind.
-fn Entry.apply(edit self, change: Change, at: Int, arrangement: Arrangement) {
-  claim @is_unconfirmed == (old @is_unconfirmed or is_in_doubt(change, at))
+// Takes in the step at `at`, whose arrangement is of this entry's kind. It's shown like the one at
+// `origin`.
+fn Entry.apply(edit self, change: Change, at: Int, origin: Int, arrangement: Arrangement) {
+  claim @is_unconfirmed == (old @is_unconfirmed or is_in_doubt(change, origin))
 
   // A second step's `from` is what the first would have made, and that may never have happened.
   if @details is none and @latest_change != change.plan.id {
@@ -218,14 +238,17 @@ fn Entry.apply(edit self, change: Change, at: Int, arrangement: Arrangement) {
   }
 
   @latest_change = change.plan.id
-  if change.position() == at and (change.attempt != :untouched or change.problem is not none) {
+  was_found = change.passed.get(at) == :found
+  if change.position() == origin and (change.attempt != :untouched or change.problem is not none) {
+    if was_found and @is_unconfirmed { return }  // The row has this doubt already.
     @details = "{arrangement.to}, or else {@details else no_details}"
     @is_unconfirmed = true
-  } else if @is_unconfirmed and change.passed.get(at) == :found {
+  } else if was_found and @is_unconfirmed {
     // It was there before, so it says nothing of the step that's in doubt.
-    @details = "{@details else no_details} (already in place: {arrangement.to})"
-  } else if not (change.passed.get(at) == :found and @has_met_trace(change, arrangement.to)) {
-    @details = details_after(change, at, arrangement, @details)
+    found = details_after(change, origin, arrangement, none) else return
+    @details = "{@details else no_details} (already in place: {found})"
+  } else if not (was_found and @has_met_trace(change, arrangement.to)) {
+    @details = details_after(change, origin, arrangement, @details)
   }
 }
 

@@ -288,6 +288,28 @@ test "a step that found its own change's booking is shown like the step that mad
   expect coach_rows([tour]) == List.filled(count, "08:00")
 }
 
+test "a step that found what two had made follows whichever is undone next" {
+  var plan = copy shared_coach("Bo").plan
+  plan.steps.insert(0, plan.steps[0])
+  var tour = after_steps(plan, 2)
+  tour.move_on()
+  tour.turn_back("a test")
+  while not tour.is_settled() {
+    expect coach_rows([tour])[1] == "10:00 (to be undone)"
+    tour.note_start()
+    expect coach_rows([tour])[1] == "UNCONFIRMED: 10:00, or else 08:00"
+    tour.move_on()
+  }
+}
+
+test "a step isn't shown like one of another kind" {
+  var plan = copy shared_coach("Bo").plan
+  plan.steps[0].arrangement = Arrangement { kind: "train", to: "10:00" }
+  var tour = after_steps(plan, 1)
+  tour.move_on()
+  expect coach_rows([undone(tour)]) == ["10:00"]
+}
+
 // The row that one undone change leaves, if change 2's Adler was taken back after change 3.
 fn row_after_forgetting(number: Int, to: Label, from: Label?, fate: Fate) -> Text {
   strike = undone(hotel_move(2, "The Adler", from: "Krone"), after: 3)
