@@ -310,6 +310,18 @@ test "a step isn't shown like one of another kind" {
   expect coach_rows([undone(tour)]) == ["10:00"]
 }
 
+test "a `from` doesn't bring back a booking that was undone, whatever the reason" {
+  first = undone(hotel_move(1, "Adler"), after: each(none, 1))
+  second = undone(hotel_move(2, "Sacher", from: "Adler"))
+  expect hotel_row([first, second]) == no_details and hotel_row([second], [first]) == no_details
+}
+
+test "forgetting a change doesn't bring back its booking under another name" {
+  first = undone(hotel_move(1, "Adler"), after: 2)
+  second = undone(hotel_move(2, "Room 4", fate: :found))
+  expect hotel_row([second], [first]) == no_details
+}
+
 // The row that one undone change leaves, if change 2's Adler was taken back after change 3.
 fn row_after_forgetting(number: Int, to: Label, from: Label?, fate: Fate) -> Text {
   strike = undone(hotel_move(2, "The Adler", from: "Krone"), after: 3)
