@@ -357,25 +357,40 @@ test "a forgotten change leaves no trace, unless its own booking for that row wa
 }
 
 type House = adler | post | sacher
-type Request = move(to: House, from: House, fails_later: Bool) | undo(Place) | forget(Place)
+
+type Request =
+  | move(to: House, from: House, fails_later: Bool, uses_nicknames: Bool)
+  | undo(Place)
+  | forget(Place)
+
 type Place = Int where 0 <= it <= 3
 type Requests = List<Request> where 3 <= it.size <= 12
 
-// `booked` is what the hotels really have. A `from` is true when it's written.
+fn nickname(house: Str) -> Label { "Room {house.size}" }
+
+// `booked` is what the hotels really have. A `from` is true, or names a booking that there once
+// was. A change that fails may have another name for a booking that it meets.
 test "through any moves and undos, no needed booking is lost, and none that's gone is shown" (
   requests: Requests,
 ) {
   var changes = List<Change>(), forgotten = List<Change>(), booked = List<Text>()
+  var ever_booked = Set<Text>()
   for request in requests {
     newest = changes.size + forgotten.size
     match request {
-      :move(to, from, fails_later) => {
+      :move(to, from, fails_later, uses_nicknames) => {
+        [to_name, from_name] = [to, from].map(house => {
+          is_renamed = fails_later and uses_nicknames and booked.has(house.name)
+          if is_renamed { nickname(house.name) } else { house.name }
+        }) else panic("there are two")
+
         change = hotel_move(
           newest + 1,
-          to.name,
-          from: if booked.has(from.name) { from.name } else { none },
+          to_name,
+          from: if ever_booked.has(from.name) { from_name } else { none },
           fate: if booked.has(to.name) { :found } else { :made },
         )
+        ever_booked.add(to.name)
         changes.push(if fails_later { undone(change) } else { change })
         if not fails_later { booked.push_unique(to.name) }
       }
@@ -396,10 +411,11 @@ test "through any moves and undos, no needed booking is lost, and none that's go
     if changes.is_empty() { continue }
     standing = changes.filter(each => each.is_finished())
     expect standing.all(each => booked.has(house_of(each)))
+    row = hotel_row(changes, forgotten)
     expect if standing.is_empty() {
-      hotel_row(changes, forgotten) == no_details
+      row == no_details
     } else {
-      booked.has(hotel_row(changes, forgotten))
+      booked.any(house => row == house or row == nickname(house))
     }
   }
 }
