@@ -1,9 +1,9 @@
 # Notes
 
 ## Open questions
-- After `forget`, the report is to read as if the change had never been run. But if it was taken back,
-  and a later change names its booking in a `from` or had found it in place, that would show the
-  canceled booking again, against rule 12. For now rule 12 wins, for just those mentions. Is that right?
+- A `from` is only ignored if an *earlier* change canceled that booking. So if a change from the Adler
+  fails, and a later one books the Adler and is taken back, the first one's `from` is shown again. That
+  sits badly with rule 12. Should it be ignored too?
 
 ## Rules that must always hold
 1. A change that's past its irreversible step is only ever carried forward.
@@ -23,7 +23,7 @@
     moment as `undo`.
 11. Once a change is called off, no further step's command is begun, unless it's past its
     irreversible step.
-12. The report never goes on showing a booking that was taken back.
+12. The report never goes on showing a booking that was taken back, even once its change is forgotten.
 13. Only a change that's undone is ever forgotten.
 14. Forgetting a change never books or cancels anything.
 15. A booking that's confirmed in place is only reported undone after a later undo, or
@@ -77,3 +77,6 @@
   that somebody is working on it, and exits with 4.
 - Taking back a step with no arrangement changes no row of the report.
 - If several earlier steps made what a step found, it's shown like the last of them that still stands.
+- A step that found its own change's booking counts as having made it, when a later `from` names it.
+- If a finished change began between a booking and its taking back, its steps still count, except for
+  one that found that booking in place under the same name.

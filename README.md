@@ -50,10 +50,7 @@ remembers such a call as damaged. And **a `confirm` that an older one took isn't
 `undo` of a finished change settles or waits for the changes that have its musicians, as `run` does.
 Then it reserves them again, and undoes the steps that the change made, like any change that has turned
 back. Its id stays used until it's forgotten. For those steps' rows, the report goes back to what was on
-record before the change. It ignores what was said between the change and its taking back, and any later
-`from` that names the canceled booking, even in a change that's begun after the `undo`, whose file may
-be older. So **a booking that's made again by hand isn't shown** until a change makes it or finds it in
-place, and its row may say "nothing on record".
+record before the change, and ignores what was said between the change and its taking back.
 
 An unsettled change is called off, and then settled or waited for. A living owner lets the command that
 it has begun end, begins no other step's, and turns back, unless it's past its irreversible step by
@@ -75,11 +72,10 @@ changes is seen**, so a hotel can be taken back though a later freight is on its
 nothing, and doesn't wait for musicians. Any file with that id, even the same one, then runs as a new
 change, which adds to the old one's log.
 
-The report reads as if the change had never been run, except that **a booking that was taken back stays
-out of it**. A later `from` that names the booking is still ignored. If a change began between the
-booking and its `undo`, so is a step that found it in place, and there either name may be a part of the
-other, as with "Adler" and "Hotel Adler". A mention under any other name is taken for another booking,
-and shown. The record is kept for this in the desk's `forgotten/`, so leave it there.
+The report reads as if the change had never been run, except that **a booking that it undid stays out of
+it**. A later `from` that names the booking is still ignored, and so is what was said of its row between
+the change and its taking back, under any name. The record is kept for this in the desk's `forgotten/`,
+so leave it there.
 
 **Upgrade every assistant's rebook before the first `forget`.** An older one doesn't see `forgotten/`, so
 it can get the report wrong, and it exits with 5 if it was waiting for that change.
@@ -105,10 +101,17 @@ A traveler has one arrangement of each `kind`, and the report shows the latest. 
 them different kinds, such as "Vienna hotel" and "Graz hotel".
 
 Once a change turns back, a step that it found in place is shown like an earlier step of its own that made
-the same `kind` and `to`, marks included, whoever that was for. Any other found step is still shown.
-This goes by names, which match as musicians' do. So **give one booking one name, and two bookings two**.
-If Bo's step finds Ana's "10:00" coach as "10 am", he's still shown on it once it's canceled. If he has a
-"10:00" coach of his own, it goes from the report with hers.
+the same `kind` and `to`, marks included, whoever that was for. Any other found step is still shown. And
+a `from` is ignored if it names a booking that an earlier change made for that traveler and kind and then
+undid, for any reason.
+
+Both go by names, which match as musicians' do. So **give one booking one name, and two bookings two**:
+- If Bo's step finds Ana's "10:00" coach as "10 am", or finds it in another change, he's still shown on it
+  once it's canceled. If he has a "10:00" coach of his own, it goes from the report with hers.
+- Once "Adler" is canceled, a later failed change's `from` of "Hotel Adler" is shown. So is a `from` of
+  "Adler" in a change that began before the one that booked it.
+- **A booking that's made again by hand isn't shown** until a change makes it or finds it in place, and
+  its row may say "nothing on record".
 
 Commands are shell lines. They run in the desk, with no input, and with `REBOOK_CHANGE`, `REBOOK_STEP`
 and `REBOOK_MUSICIANS` (one on each line) set. What they print goes to the desk's `logs/ID.log`. One

@@ -1311,7 +1311,7 @@ test "forgetting a change doesn't bring back its booking, which a later one had 
     fail_after_finding_hotel("trip")
     expect rebook("undo tour").exit_code == 0 and rebook("forget tour") == forgotten
     expect rebook("report").stdout
-      .starts_with("Travelers\n  Ben\n    hotel  old hotel\n    taxi   old taxi\n\n")
+      .starts_with("Travelers\n  Ben\n    hotel  nothing on record\n    taxi   old taxi\n\n")
   })
 }
 

@@ -15,18 +15,20 @@ type Entry {
   details: Text? = none,
   is_unconfirmed: Bool = false,
   latest_change: Text? = none,
-  outdated_up_to: Int? = none,  // The last change that could have met a booking that's taken back.
-  canceled: Set<Text> = Set(),  // The `name_key` of each such booking.
-  traces: List<Trace>,
 }
 
-// All that's left of a forgotten change: a booking of its that was taken back. Later changes may
-// have mentioned it, and mustn't bring it back.
-type Trace { booking: Text, made_by: Int, taken_back_after: Int }
+// The bookings of one traveler and kind that changes have made and then undone, or are undoing.
+// Later changes may mention them, and mustn't bring them back.
+type Canceled {
+  // The `name_key` of each, and the last change that could have met it while it stood.
+  bookings: Map<Text, Int> = Map(),
+  outdated_up_to: Int? = none,  // The last change that could have met any of them.
+}
 
 // They're found by the `name_key` of the traveler and of the kind.
-type Traces = Map<(Text, Text), List<Trace>>
+type Cancellations = Map<(Text, Text), Canceled>
 
+const nothing_canceled = Canceled {}
 const no_details = "nothing on record"
 
 // `changes` are in the order that they began.
@@ -71,32 +73,58 @@ fn travelers(changes: [Change], forgotten: [Change]) -> Travelers {
     every at in 0..change.plan.steps.size { marks_doubt(result, change, at) }
   }
 
-  traces = traces_of(forgotten)
-  var everyone = Map<Text, Traveler>()
-  for change in changes { replay(edit everyone, change, traces) }
+  // All that's left of a forgotten change is what it canceled.
+  var everyone = Map<Text, Traveler>(), cancellations = Map<(Text, Text), Canceled>()
+  var oldest_last = forgotten.sorted_by(each => each.number)
+  oldest_last.reverse()
+  for change in changes {
+    while oldest_last.last() is some(gone) and gone.number < change.number {
+      note_cancellations(edit cancellations, gone)
+      _ = oldest_last.pop()
+    }
+
+    replay(edit everyone, change, cancellations)
+    note_cancellations(edit cancellations, change)
+  }
 
   everyone
 }
 
-fn traces_of(forgotten: [Change]) -> Traces {
-  var traces = Map<(Text, Text), List<Trace>>()
-  for change in forgotten {
-    taken_back_after = change.taken_back_after else continue
-    for at, fate in change.passed {
-      step = change.plan.steps[at]
-      (:undone, some(arrangement)) = (fate, step.arrangement) else continue
-      left = Trace { booking: name_key(arrangement.to), made_by: change.number, taken_back_after }
-      kind = name_key(arrangement.kind)
-      for name in change.plan.musicians_of(step) {
-        traces.get_or_insert((name_key(name), kind), []).push(left)
-      }
+fn note_cancellations(edit cancellations: Cancellations, change: Change) {
+  if not change.is_unwinding { return }
+
+  // Unless it was taken back, it has had its musicians all along.
+  last_to_meet = change.taken_back_after else change.number
+  for at, origin in origins(change) {
+    step = change.plan.steps[at]
+    (some(:made | :undone), some(arrangement)) =
+      (change.passed.get(origin), step.arrangement) else continue
+    (kind, booking) = (name_key(arrangement.kind), name_key(arrangement.to))
+    for name in change.plan.musicians_of(step) {
+      cancellations.get_or_insert((name_key(name), kind), Canceled {}).add(booking, last_to_meet)
     }
   }
-
-  traces
 }
 
-fn replay(edit everyone: Travelers, change: Change, traces: Traces) {
+fn Canceled.add(edit self, booking: Str, last_to_meet: Int) {
+  edit known = @bookings.get_or_insert(booking, last_to_meet)
+  known = max(known, last_to_meet)
+  @outdated_up_to = max(last_to_meet, @outdated_up_to else last_to_meet)
+}
+
+// Whether this step only tells of how things stood before one of them was taken back. A change
+// that isn't undone still counts, unless it only found that very booking.
+fn Canceled.outdates(self, change: Change, at: Int, arrangement: Arrangement) -> Bool {
+  last_outdated = @outdated_up_to else return false
+  if change.number > last_outdated { return false }
+  if change.is_undone() { return true }
+
+  change.passed.get(at) == :found
+    and @bookings.get(name_key(arrangement.to)) is some(last_to_meet)
+    and change.number <= last_to_meet
+}
+
+fn replay(edit everyone: Travelers, change: Change, cancellations: Cancellations) {
   claim keeps_marks(old everyone, everyone)
   claim every at in 0..change.plan.steps.size { marks_doubt(everyone, change, at) }
 
@@ -107,7 +135,9 @@ fn replay(edit everyone: Travelers, change: Change, traces: Traces) {
     if not change.is_settled() { traveler.reserved_by = change.plan.id }
   }
 
-  for at, origin in origins(change) { replay_step(edit everyone, change, at, origin, traces) }
+  for at, origin in origins(change) {
+    replay_step(edit everyone, change, at, origin, cancellations)
+  }
 }
 
 // For each step, the position of the one that it's shown like. That's its own, unless the change
@@ -134,7 +164,13 @@ fn origins(change: Change) -> List<Int> {
   positions
 }
 
-fn replay_step(edit everyone: Travelers, change: Change, at: Int, origin: Int, traces: Traces) {
+fn replay_step(
+  edit everyone: Travelers,
+  change: Change,
+  at: Int,
+  origin: Int,
+  cancellations: Cancellations,
+) {
   proved require origin == at or change.passed.get(at) == :found
   claim keeps_marks(old everyone, everyone)
   claim marks_doubt(everyone, change, at)
@@ -149,14 +185,13 @@ fn replay_step(edit everyone: Travelers, change: Change, at: Int, origin: Int, t
       every earlier in names[..count] { is_marked(everyone, name_key(earlier), kind) }
     }
 
-    edit traveler = everyone.get(name_key(name)) else panic("a step's musicians are its change's")
-    edit entry = traveler.entries.get_or_insert_by(kind, () => Entry {
-      kind: arrangement.kind,
-      traces: traces.get((name_key(name), kind)) else [],
-    })
-
-    if not entry.is_outdated(change) { entry.apply(change, at, origin, arrangement) }
-    entry.note_taking_back(change, origin, arrangement)
+    key = name_key(name)
+    edit traveler = everyone.get(key) else panic("a step's musicians are its change's")
+    edit entry = traveler.entries.get_or_insert_by(kind, () => Entry { kind: arrangement.kind })
+    canceled = cancellations.get((key, kind)) else nothing_canceled
+    if not canceled.outdates(change, at, arrangement) {
+      entry.apply(change, at, origin, arrangement, canceled)
+    }
   }
 }
 
@@ -197,44 +232,24 @@ spec fn is_marked(everyone: Travelers, name: Text, kind: Text) -> Bool {
     and entry.is_unconfirmed
 }
 
-// Whether this change only tells of how things stood before an earlier one was taken back.
-fn Entry.is_outdated(self, change: Change) -> Bool {
-  last_outdated = @outdated_up_to else return false
-  change.number <= last_outdated and @latest_change != change.plan.id and change.is_undone()
-}
-
-// Whether `change` met this booking before it was taken back, and its maker forgotten. It may have
-// a longer or a shorter name there, such as "the Adler, room 4".
-fn Entry.has_met_trace(self, change: Change, booking: Str) -> Bool {
-  @traces.any(left => {
-    left.made_by < change.number <= left.taken_back_after
-      and (name_key(booking).contains(left.booking) or left.booking.contains(name_key(booking)))
-  })
-}
-
-// A change's file may have been written before the booking in its `from` was taken back.
-fn Entry.is_stale(self, change: Change, from: Str) -> Bool {
-  key = name_key(from)
-  @canceled.has(key)
-    or @traces.any(left => left.made_by < change.number and left.booking == key)
-    or @has_met_trace(change, from)
-}
-
-fn Entry.note_taking_back(edit self, change: Change, at: Int, arrangement: Arrangement) {
-  if change.taken_back_after is some(after) and change.passed.get(at) is some(:made | :undone) {
-    @outdated_up_to = max(after, @outdated_up_to else after)
-    @canceled.add(name_key(arrangement.to))
-  }
-}
-
 // Takes in the step at `at`, whose arrangement is of this entry's kind. It's shown like the one at
 // `origin`.
-fn Entry.apply(edit self, change: Change, at: Int, origin: Int, arrangement: Arrangement) {
+fn Entry.apply(
+  edit self,
+  change: Change,
+  at: Int,
+  origin: Int,
+  arrangement: Arrangement,
+  canceled: Canceled,
+) {
   claim @is_unconfirmed == (old @is_unconfirmed or is_in_doubt(change, origin))
 
   // A second step's `from` is what the first would have made, and that may never have happened.
   if @details is none and @latest_change != change.plan.id {
-    if arrangement.from is some(from) and not @is_stale(change, from) { @details = from }
+    // A change's file may have been written before the booking in its `from` was canceled.
+    if arrangement.from is some(from) and not canceled.bookings.has(name_key(from)) {
+      @details = from
+    }
   }
 
   @latest_change = change.plan.id
@@ -247,7 +262,7 @@ fn Entry.apply(edit self, change: Change, at: Int, origin: Int, arrangement: Arr
     // It was there before, so it says nothing of the step that's in doubt.
     found = details_after(change, origin, arrangement, none) else return
     @details = "{@details else no_details} (already in place: {found})"
-  } else if not (was_found and @has_met_trace(change, arrangement.to)) {
+  } else {
     @details = details_after(change, origin, arrangement, @details)
   }
 }

@@ -302,6 +302,22 @@ test "a step that found what two had made follows whichever is undone next" {
   }
 }
 
+test "a later change doesn't bring back a shared booking, but its own is still shown" {
+  (to, fate, after, shown): (Label, Fate, Int, Text) = each(
+    ("10:00", Fate.found, 2, no_details),
+    ("10:00", Fate.found, 1, "10:00"),
+    ("12:00", Fate.found, 2, "12:00"),
+    ("12:00", Fate.made, 2, "12:00"),
+  )
+  var plan = copy shared_coach("Bo").plan
+  plan.steps[1].arrangement = Arrangement { kind: "coach", from: "10:00", to }
+  var later = Change.new(2, Plan { id: "gala", musicians: ["Bo"], steps: [plan.steps[1]] })
+  if fate == :made { later.note_start() }
+  later.move_on()
+  if after == 1 and each(false, true) { later = undone(later) }
+  expect coach_rows([later], [undone(shared_coach("Bo"), after)]) == [shown]
+}
+
 test "a step isn't shown like one of another kind" {
   var plan = copy shared_coach("Bo").plan
   plan.steps[0].arrangement = Arrangement { kind: "train", to: "10:00" }
@@ -332,17 +348,19 @@ test row_after_forgetting {
   3, "Sacher", "THE ADLER", :made         => no_details
   3, "Sacher", "the Adler, room 4", :made => no_details
   3, "Adler", none, :found                => no_details
-  3, "The Adler", "Post", :found          => "Post"
+  3, "The Adler", "Post", :found          => no_details
   4, "Sacher", "The Adler", :made         => no_details
   1, "Sacher", "The Adler", :made         => "The Adler"
   1, "The Adler", none, :found            => "The Adler"
-  3, "Sacher", "Post", :made              => "Post"
-  3, "Sacher", none, :found               => "Sacher"
+  3, "Sacher", "Post", :made              => no_details
+  3, "Sacher", none, :found               => no_details
+  4, "Sacher", "Post", :made              => "Post"
+  4, "Sacher", none, :found               => "Sacher"
   3, "Sacher", none, :made                => no_details
   4, "The Adler", none, :found            => "The Adler"
 }
 
-test "a forgotten change leaves no trace, unless its own booking for that row was taken back" {
+test "a forgotten change leaves no trace, unless it undid its own booking for that row" {
   var plan = copy hotel_move(1, "Adler").plan
   how = each("failed", "found", "another traveler", "another kind")
   if how == "another traveler" { plan.musicians = ["Bo"] }
@@ -352,8 +370,9 @@ test "a forgotten change leaves no trace, unless its own booking for that row wa
 
   strike = if how == "found" { hotel_move(1, "Adler", fate: :found) } else { after_steps(plan, 1) }
   later = undone(each(hotel_move(2, "Post", from: "Adler"), hotel_move(2, "Adler", fate: :found)))
+  is_from_canceled = how == "failed" and later.passed == [:undone]
   expect render([later], [undone(strike, after: if how == "failed" { none } else { 2 })])
-    == render([later])
+    == render([if is_from_canceled { undone(hotel_move(2, "Post")) } else { later }])
 }
 
 type House = adler | post | sacher
