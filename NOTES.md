@@ -28,6 +28,7 @@
 14. Forgetting a change never books or cancels anything.
 15. A booking that's confirmed in place is only reported undone after a later undo, or
     `confirm … not-in-place`.
+16. No command's output erases the log.
 
 ## Other rules
 - A step is checked before its first run too. If it's in place already, it's skipped and never undone,
@@ -58,6 +59,8 @@
   timeout it gets SIGTERM, and SIGKILL two seconds later.
 - If rebook's helper process is killed as well, as by `kill -9 $(pidof rebook)`, the command runs on,
   and its change stays locked until it ends. Nothing then kills what it leaves running.
+- A command's output is a pipe, which `cat` copies to the log, even while rebook is suspended or once
+  it's dead. If the log can't be written by then, that output is lost, and the command goes on.
 - A change also can't be worked on if its files in `owners/` can't be opened, or its record can't be
   saved. It keeps what was saved before the trouble, such as that it has turned back.
 - `run` of such a change's own file prints its status line and exits with 5, and so does an `undo` that

@@ -114,8 +114,9 @@ Both go by names, which match as musicians' do. So **give one booking one name, 
   its row may say "nothing on record".
 
 Commands are shell lines. They run in the desk, with no input, and with `REBOOK_CHANGE`, `REBOOK_STEP`
-and `REBOOK_MUSICIANS` (one on each line) set. What they print goes to the desk's `logs/ID.log`. One
-that prompts at the terminal, as for a password, is ended and counts as failed.
+and `REBOOK_MUSICIANS` (one on each line) set. What they print is added to the desk's `logs/ID.log`,
+even if they write it to `/dev/stdout` or `/dev/stderr`. One that prompts at the terminal, as for a
+password, is ended and counts as failed.
 
 ## The desk
 Make the desk yourself, on a disk that has `flock`. Any folder that exists is taken as a desk, so a wrong
@@ -199,8 +200,9 @@ that a step that may have to be undone has an undo command.
 
 The tests use simulated kills, power cuts, disk faults and races, generated runs of troubles and phone
 calls, and real processes. They alone cover that a save survives a power cut and reads back the same,
-that an abandoned change gets taken over, and that rebook exits with the right code. They check the
-files' modes, but several user accounts and network disks haven't been tried.
+that an abandoned change gets taken over, that the log keeps all that's printed, and that rebook exits
+with the right code. They check the files' modes, but several user accounts and network disks haven't
+been tried.
 
 All of it trusts the checks, and your answers to `confirm`. If a command fails or is interrupted, and
 its check exits with 3 while the booking is still on its way, that booking is left behind or made

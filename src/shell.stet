@@ -67,9 +67,13 @@ const lock_descriptor = 50  // Scripts use the low numbers for their own files.
 // tracks its tree is killed. Each `exit` stops a shell from being replaced by what it runs.
 const lock_holder = `(/bin/sh -c "$1"; exit); exit`
 
+// Copies a command's output to the log. If that can't be written, it goes on reading, or the
+// command would die of SIGPIPE.
+const log_writer = "command -p cat || command -p cat > /dev/null"
+
 fn execute(hold: Hold, change: Change, verb: Str, line: Str) -> Ending {
   // No exit code is made up, so a check that's killed or never starts can't seem to answer.
-  claim if succeeds and result is :exited(code) { Exec.wait returned :exited(code) }
+  claim if succeeds and result is :exited(code) { watch returned :exited(code) }
 
   // Nothing starts while an earlier command of the change, or anything that it started, is alive.
   claim before exec.start(_, _) {
@@ -83,6 +87,7 @@ fn execute(hold: Hold, change: Change, verb: Str, line: Str) -> Ending {
     else fail Unstoppable { id: change.plan.id }
   (owners_copy, commands_copy) = (copy_for_child(hold.lock), copy_for_child(command_lock))
   hold.add_to_log("{verb} {step.name}")
+  (writer, output) = pipe_to_log(hold) catch NotStarted(e) { return :broke(e.reason) }
 
   // In a tree, all that the command starts dies with it, or with this program. They share the
   // owner's lock, so nobody can take over and check the step while one of them could still book it.
@@ -90,7 +95,7 @@ fn execute(hold: Hold, change: Change, verb: Str, line: Str) -> Ending {
     group: :tree(0s),
     extra_fds: [owners_copy.id(), commands_copy.id()],
     first_extra_fd: lock_descriptor,
-    output: :file(hold.log, :append),
+    output: :conn(output.id()),
     error: :same_as_output,
     folder: hold.folder,
     env: [
@@ -101,9 +106,11 @@ fn execute(hold: Hold, change: Change, verb: Str, line: Str) -> Ending {
   }
 
   command = exec.any_program("/bin/sh", ["-c", lock_holder, "rebook", line])
-  child = match exec.start(command, options) {
-    :started(started) => started
-    :not_runnable => return :broke("the shell can't be run")
+  started = exec.start(command, options)
+  drop(output)
+  child = match take started {
+    :started(running) => running
+    :not_runnable => return :broke(no_shell)
     :failed(:not_folder) => return :broke("its folder is missing")
     :failed(reason) => return :broke("{reason}")
   }
@@ -120,7 +127,35 @@ fn execute(hold: Hold, change: Change, verb: Str, line: Str) -> Ending {
     fail Unstoppable { id: change.plan.id }
   }
 
+  // The log is now complete, unless something that couldn't be killed still has the pipe.
+  _ = tasks.limit_waits(time_to_clean_up, () => exec.wait_for_end(writer))
   ending
+}
+
+data NotStarted { reason: Text }
+
+const no_shell = "the shell can't be run"
+
+// A command that had the log itself would erase it by opening /dev/stdout, so it gets a pipe. The
+// process that reads that ends when the pipe is closed. Like the command, it goes on if this
+// program is suspended, and may outlive it.
+fn pipe_to_log(hold: Hold) -> (exec.ChildId, net.Conn) {
+  (reading_end, writing_end) = match Exec.pipe() {
+    :ok(reading, writing) => (reading, writing)
+    :failed(reason) => fail NotStarted { reason: "{reason}" }
+  }
+
+  options = exec.Start {
+    group: :new_session,
+    input: :conn(reading_end.id()),
+    output: :file(hold.log, :append),
+  }
+
+  match exec.start_detached(exec.any_program("/bin/sh", ["-c", log_writer]), options) {
+    :started(writer) => (writer, writing_end)
+    :not_runnable => fail NotStarted { reason: no_shell }
+    :failed(reason) => fail NotStarted { reason: "{reason}" }
+  }
 }
 
 // A command runs in the background, so the kernel stops it with one of these if it prompts at the
@@ -130,6 +165,8 @@ const sigttou = 22
 
 // Waits until the command has ended, or has to be ended.
 fn watch(child: exec.Child) -> Ending {
+  claim if result is :exited(code) { Exec.wait(child) returned :exited(code) }
+
   loop {
     match Exec.wait(child) {
       :exited(code) => return :exited(code)

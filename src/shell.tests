@@ -9,7 +9,8 @@ with Exec, Scripts = FakeExec.new(), Net = FakeStreams.new()
 
 // Runs the first step of a change, with a shell that plays this script.
 fn run_with(script: Script) -> Ending {
-  Exec.register("/bin/sh", script)
+  Exec.register("/bin/sh", Script { steps: [:read_to_end] }, [log_writer])
+  Exec.register("/bin/sh", script, [lock_holder])
   io.make_folders("desk")
   admission = Desk.open("desk").admit(sample_plan("tour", ["Ana", "Ben"]))
   :admitted(hold, change) = admission else panic("the desk is empty")
@@ -18,8 +19,9 @@ fn run_with(script: Script) -> Ending {
 
 test "a command is told whom it's for, and gets its own lock and the owner's" {
   expect run_with(Script { code: 7 }) == :exited(7)
-  expect Exec.calls == [["/bin/sh", "-c", lock_holder, "rebook", "run tour/coach"]]
-  options = Exec.start_settings[0]
+  expect Exec.calls
+    == [["/bin/sh", "-c", log_writer], ["/bin/sh", "-c", lock_holder, "rebook", "run tour/coach"]]
+  options = Exec.start_settings[1]
   expect options.env.map(variable => variable.value) == ["tour", "coach", "Ana\nBen"]
   expect options.group is :tree(_) and options.extra_fds.size == 2
 }

@@ -45,8 +45,9 @@ pub FakeSuppliers is Suppliers {
   }
 }
 
-// Stands in for `/bin/sh -c SCRIPT NAME LINE`.
+// Stands in for `/bin/sh -c SCRIPT NAME LINE`, and for the log's writer, which has only a script.
 pub fn fake_shell() -> u8 {
+  if Env.args().size == 2 { return 0 }
   [_, _, _, line] = Env.args() else panic("expected a script and a line for it to run")
   (code, trouble) = Suppliers.perform(line)
   if trouble is some(:hangs | :acts_and_hangs) { _ = tasks.sleep(24h) }

@@ -51,7 +51,7 @@ def try_case(number, line, victims):
         time.sleep(0.05)
 
     # The keeper is the process that kills a command's tree when the owner dies.
-    keeper = int(subprocess.check_output(["pgrep", "-P", str(owner.pid)]))
+    keeper = int(subprocess.check_output(["pgrep", "-P", str(owner.pid), "-f", "^stet-exec"]))
     if victims == "both":
         owner.send_signal(signal.SIGSTOP)
     if victims != "owner":

@@ -1,8 +1,11 @@
 #!/usr/bin/env python3
 """All that a command prints is added to its change's log, and nothing there is lost."""
+import signal
+import subprocess
+import time
 from pathlib import Path
 
-from desks import expect, new_desk, step, write_plan
+from desks import PROGRAM, expect, new_desk, step, write_plan
 
 new_desk()
 write_plan("vienna", ["Ana"], [
@@ -21,7 +24,7 @@ def logged(change):
 
 
 # However a check, a command or an undo opens its streams, the log has every line, in order.
-WRITERS = ["echo new > {}", "echo new >> {}", "echo new 1<> {}", "echo new | tee {} > /dev/null",
+WRITERS = ["echo new > {}", "echo new >> {}", "echo new 1<> {}", "echo new > note; cp note {}",
            "echo new | dd of={} status=none", "(exec > {}; echo new)", "truncate -s 0 {} 2> /dev/null; echo new",
            """python3 -c 'print("new", file=open("{}", "w"))'"""]
 for writer in WRITERS:
@@ -37,3 +40,38 @@ for writer in WRITERS:
                f"tour: undone ({setback})")
         check, run, undo = ([f"{verb} coach", "before", "new", "after"] for verb in ["check", "run", "undo"])
         assert logged("tour") == check + run + check + ["check taxi"] + check + undo + check, (line, logged("tour"))
+
+# A lot of output is all kept, and what's left running doesn't hold the command up.
+new_desk()
+write_plan("tour", ["Ana"], [step("coach", "coach", run="seq 1000000; setsid sleep 600 & touch coach")])
+printed = subprocess.check_output([PROGRAM, "--desk", ".", "run", "plan.json"], text=True, timeout=60)
+assert printed == "tour: coach: done\ntour: finished\n", printed
+assert logged("tour") == ["check coach", "run coach", *map(str, range(1, 1000001)), "check coach"]
+
+# So is what a command prints as it cleans up after a timeout.
+new_desk()
+write_plan("tour", ["Ana"], [step("coach", "coach", timeout_seconds=1,
+                                  run="trap 'echo giving up; exit 1' TERM; sleep 600 & wait")])
+expect("run plan.json", 1, "tour: turning back: coach: its command timed out", "tour: undone (coach: its command timed out)")
+assert "giving up" in logged("tour")
+
+
+def wait_until(is_so):
+    deadline = time.monotonic() + 30
+    while not is_so():
+        assert time.monotonic() < deadline
+        time.sleep(0.05)
+
+
+# A command that runs on, though rebook and its helper are killed, can still print and book.
+new_desk()
+write_plan("tour", ["Ana"], [step("coach", "coach", timeout_seconds=60, run=(
+    "touch began; for _ in $(seq 600); do test -e go && break; sleep 0.05; done; seq 100000 && touch coach"))])
+owner = subprocess.Popen([PROGRAM, "--desk", ".", "run", "plan.json"], stdout=subprocess.DEVNULL)
+wait_until(Path("began").exists)
+owner.send_signal(signal.SIGSTOP)
+subprocess.run(["pkill", "-KILL", "-P", str(owner.pid), "-f", "^stet-exec"], check=True)
+owner.kill()
+owner.wait()
+Path("go").touch()
+wait_until(lambda: Path("logs/tour.log").read_text().endswith("100000\n") and Path("coach").exists())

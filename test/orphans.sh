@@ -33,7 +33,7 @@ start_owner() {
   "$PROGRAM" --desk desk run change.json > /dev/null &
   owner=$!
   wait_for_file "desk/$1.orphan"
-  keeper=$(pgrep -P $owner)
+  keeper=$(pgrep -P $owner -f '^stet-exec')
 }
 
 # A suspended owner isn't dead. When it's killed, the orphan goes too.

@@ -21,7 +21,7 @@ done
 reporter=$!
 wait_for_file desk/orphan
 trap 'kill "$(cat desk/orphan)"' EXIT
-kill -KILL "$(pgrep -P $reporter)"
+kill -KILL "$(pgrep -P $reporter -f '^stet-exec')"
 code=0
 wait $reporter || code=$?
 
