@@ -45,6 +45,10 @@ test "names and commands have to make sense" {
   expect parse(`{"id": "a", "musicians": ["Ana"], "steps": []}`) fails _
 }
 
+test "a musician with nothing visible is refused as blank" {
+  expect refusal(each("Ana Ruiz", "ben"), `\u200b`).contains("blank")
+}
+
 test "a musician is the same person however the name is typed" {
   typed: Label = each("zoë ito", " ZOË  Ito ", "Zoe\u{308} Ito", "Zoë\u{a0}Ito", "Zoë Ito\u{200b}")
   expect in_both(["Ben", "Zoë Ito"], [typed, "Benn"]) == ["Zoë Ito"]
