@@ -96,3 +96,26 @@ test "names are the same just if they have the same characters, however they're 
 test "accents and other letters count" {
   expect name_key("Zoë Ito") != name_key(each("Zoe Ito", "Zoë Itó", "Ito Zoë", "Zoë-Ito"))
 }
+
+// Spaces, joiners, a soft hyphen, a byte-order mark, fillers, a selector, a tag and empty symbols.
+const invisibles: List<Text> = gaps + [
+  "\u{200d}",
+  "\u{2060}",
+  "\u{feff}",
+  "\u{3164}",
+  "\u{ffa0}",
+  "\u{fe0f}",
+  "\u{e0041}",
+  "\u{2800}",
+  "\u{fff9}",
+  "\u{1d159}",
+]
+
+test "a name is refused as blank just if nothing in it can be seen" (
+  picks: List<u8>,
+  stroke: Keystroke,
+) {
+  unseen = picks.map(pick => invisibles[Int(pick) % invisibles.size]).join("")
+  expect refusal(each("Ana Ruiz", "ben"), unseen).contains("blank")
+  expect refusal("Ana Ruiz", unseen + type_out([stroke]) + unseen) == "accepted"
+}
