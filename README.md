@@ -95,7 +95,7 @@ its `steps`. A step has:
 
 There's no roster, so **a misspelled name is another musician**, and the real one isn't reserved. Case
 and spacing don't count, so two people such as Li Na and Lina need something added to tell them apart,
-as in "Lina (oboe)".
+as in "Lina (oboe)". A name with nothing visible is refused as blank.
 
 A traveler has one arrangement of each `kind`, and the report shows the latest. To see two hotels, give
 them different kinds, such as "Vienna hotel" and "Graz hotel".

@@ -68,6 +68,11 @@ test "a record is still read if two of its names have come to be the same" {
   expect json.decode_saved<Change>(saved.replace("Ben", "ANA")).plan.musicians == ["Ana", "ANA"]
 }
 
+test "a record is still read if a musician in it has nothing visible" {
+  saved = json.encode(Change.new(1, sample_plan("tour", ["Ana", "\u{200b}"])))
+  expect json.decode_saved<Change>(saved).plan.musicians == ["Ana", "\u{200b}"]
+}
+
 test "a record that breaks the rules isn't read" {
   saved = json.encode(after_steps(3))
   expect json.decode_saved<Change>(saved) == after_steps(3)

@@ -40,15 +40,18 @@ pub data Step {
 pub data Plan { id: Id, musicians: List<Label>, steps: List<Step> }
   where not musicians.is_empty(), "a change needs at least one musician",
     not steps.is_empty(), "a change needs at least one step",
+    steps.all(step => step.is_within(musicians) or are_visible(step.musicians else [])),
+    "a musician's name can't be blank",
     steps.all(step => step.is_within(musicians)), "a step's musicians must be some of the change's",
     can_be_unwound(steps),
     "a step needs an undo command, unless it or an earlier one is irreversible"
 
 pub Plan is Json
 
-// A record isn't held to these, so it can still be read if more spellings come to be one name.
+// A record isn't held to these, so it can still be read as the rules for names get stricter.
 type NewPlan = Plan
-  where are_distinct(it.musicians), "a change needs its musicians each listed once",
+  where are_visible(it.musicians), "a musician's name can't be blank",
+    are_distinct(it.musicians), "a change needs its musicians each listed once",
     are_distinct(it.steps.map(step => step.name)), "each step needs its own name",
     it.steps.all(step => are_distinct(it.musicians_of(step))),
     "a step needs its musicians each listed once"
@@ -74,6 +77,15 @@ table plain_form(c: Char) -> Char {
   '‐'..='—' or '−'                => '-'
   'ı'                             => 'i'
   else                            => c
+}
+
+fn are_visible(names: [Label]) -> Bool { names.all(name => name.chars.any(c => is_visible(c))) }
+
+// Unicode doesn't call these ignorable: the braille blank, annotation marks and the null notehead.
+fn is_visible(c: Char) -> Bool {
+  not (c.is_space()
+    or unicode.is_default_ignorable(c)
+    or c is '\u{2800}' | '\u{fff9}'..='\u{fffb}' | '\u{1d159}')
 }
 
 fn are_distinct(names: [Label]) -> Bool {
