@@ -54,8 +54,8 @@ pub type Change {
   // A step that a phone call found in place isn't called undone. That word stands until another
   // call, or until its undo is begun.
   claim if @confirmed_step is some(at) { @passed.get(at) != :undone }
-  claim every method except [accept_word, note_confirmation, note_start] {
-    @confirmed_step == old @confirmed_step
+  claim every method except [accept_word, note_start] {
+    old @confirmed_step is none or @confirmed_step == old @confirmed_step
   }
 
   // There's no way back from an irreversible step, nor from turning back.
@@ -225,7 +225,12 @@ pub fn Change.note_start(edit self) {
 }
 
 pub fn Change.note_success(edit self) { @attempt = :reported }
-pub fn Change.note_confirmation(edit self) { @confirmed_step = @position() }
+
+pub fn Change.note_confirmation(edit self) {
+  proved require @confirmed_step is none
+
+  @confirmed_step = @position()
+}
 
 pub fn Change.note_problem(edit self, take problem: Text) {
   proved require not @is_settled()
@@ -269,7 +274,8 @@ pub fn Change.accept_word(edit self, is_in_place: Bool) {
         == (old @attempt != :untouched and is_in_place and not @is_unwinding)
   }
 
-  if is_in_place and @can_cancel_step() { @note_confirmation() } else { @confirmed_step = none }
+  @confirmed_step = none
+  if is_in_place and @can_cancel_step() { @note_confirmation() }
 
   if is_in_place and not @is_unwinding and not @is_step_final() {
     // It needs another call, unless its check now agrees.

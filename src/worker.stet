@@ -186,6 +186,8 @@ spec fn is_same_step(a: Change, b: Change) -> Bool {
 }
 
 fn run_command(desk: Desk, hold: Hold, edit change: Change) -> Ending? {
+  claim if succeeds { is_saved(change) }
+
   unbegun = copy change
   change.note_start()
   desk.save(hold, change)
@@ -216,7 +218,7 @@ fn run_command(desk: Desk, hold: Hold, edit change: Change) -> Ending? {
 
 // The undo may never have started, so what a phone call found before it still stands.
 fn keep_confirmation(desk: Desk, hold: Hold, edit change: Change, unbegun: Change) {
-  if not unbegun.is_step_confirmed() { return }
+  if change.confirmed_step is not none or not unbegun.is_step_confirmed() { return }
   change.note_confirmation()
   desk.save(hold, change)
 }
