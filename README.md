@@ -153,7 +153,8 @@ Proved, of finishing and undoing:
 - If a step is waiting for a call when its change is taken over, its command and its undo are only run
   by `confirm` or `settle CHANGE`, which take over no change but the one that they name. That the
   other commands still check it, and keep its reason, is only tested.
-- While the report's call is to have a step canceled, only those two count it as done.
+- Only those two count a waiting step as done, unless it or an earlier one is irreversible. That the
+  report's call is then to have it canceled is only tested.
 
 Proved, of sharing the desk:
 - A change is only admitted if none of the unsettled records that were read shares a musician with it.
