@@ -1,47 +1,16 @@
 #!/usr/bin/env python3
 """With a real shell and disk, nothing is booked behind a phone call, and a bad log hides nothing."""
-import json
-import os
-import subprocess
-import tempfile
 from pathlib import Path
 
+from desks import expect, new_desk, step, write_plan, write_record
 
-def new_desk(*bookings):
-    os.chdir(tempfile.mkdtemp(dir=TOP))
-    Path("changes").mkdir()
-    for booking in bookings:
-        Path(booking).touch()
-
-
-def step(name, booking, **fields):
-    return {"name": name, "run": f"touch {booking}", "check": f"test -e {booking} || exit 3",
-            "undo": f"rm {booking}", **fields}
-
-
-def write_plan(change, musicians, steps):
-    Path(f"{change}.json").write_text(json.dumps({"id": change, "musicians": musicians, "steps": steps}))
-
-
-def write_record(number, change, musician, steps, **state):
-    record = {"number": number, "plan": {"id": change, "musicians": [musician], "steps": steps},
-              "passed": [], "is_unwinding": False, "setback": "", "attempt": "started", **state}
-    Path(f"changes/{change}.json").write_text(json.dumps(record))
-
-
-def expect(command, code, *lines, error=""):
-    ran = subprocess.run([PROGRAM, "--desk", ".", *command.split()], capture_output=True, text=True)
-    assert (ran.returncode, ran.stdout.splitlines(), ran.stderr) == (code, list(lines), error), ran
-
-
-TOP, PROGRAM = os.getcwd(), os.path.abspath(os.environ["PROGRAM"])
 GRAZ = [step("coach", "graz-coach")]
 
 # The hotel fails once, and after that each try books another room.
 VIENNA = [step("freight", "sent", undo=None, irreversible=True),
-          step("hotel", "rooms", undo=None, phone="Adler", arrangement={"kind": "hotel", "to": "Adler"},
+          step("hotel", "rooms", "Adler", undo=None, phone="Adler",
                run="if test -e tried; then echo room >> rooms; else touch tried; exit 1; fi")]
-AT_HOTEL = {"passed": ["made"], "problem": "its command exited with 1"}
+AT_HOTEL = {"passed": "made", "attempt": "started", "problem": "its command exited with 1"}
 CALL = "needs a phone call (hotel: its command exited with 1)"
 
 new_desk()
@@ -57,18 +26,19 @@ assert Path("rooms").read_text() == "room\n"
 # A command, an undo, and an undo of a step that's now found in place are all held back.
 new_desk("sent", "tried", "linz-coach", "brno-coach")
 NO_ANSWER = "its check exited with 1, and didn't answer 0 or 3"
-write_record(1, "vienna", "Ana", VIENNA, **AT_HOTEL)
-write_record(2, "linz", "Bo", [step("coach", "linz-coach"), step("hotel", "linz-hotel", run="false")],
-             passed=["made"], is_unwinding=True, setback="hotel: its command exited with 1",
+write_record(1, "vienna", ["Ana"], VIENNA, **AT_HOTEL)
+write_record(2, "linz", ["Bo"], [step("coach", "linz-coach"), step("hotel", "linz-hotel", run="false")],
+             "made", attempt="started", is_unwinding=True, setback="hotel: its command exited with 1",
              problem="its undo command exited with 1")
-write_record(3, "brno", "Cy", [step("coach", "brno-coach"), step("hotel", "brno-hotel")], problem=NO_ANSWER)
+write_record(3, "brno", ["Cy"], [step("coach", "brno-coach"), step("hotel", "brno-hotel")], "",
+             attempt="started", problem=NO_ANSWER)
 expect("settle", 3, "vienna: taking over at hotel", "linz: taking over at coach", "brno: taking over at coach",
        f"vienna: {CALL}", "linz: needs a phone call (coach: its undo command exited with 1)",
        f"brno: needs a phone call (coach: {NO_ANSWER})")
 
 # The call has booked the room.
 new_desk("sent", "tried", "rooms")
-write_record(1, "vienna", "Ana", VIENNA + [step("dinner", "table", undo=None)], **AT_HOTEL)
+write_record(1, "vienna", ["Ana"], VIENNA + [step("dinner", "table", undo=None)], **AT_HOTEL)
 write_plan("graz", ["Ana"], GRAZ)
 expect("run graz.json", 0, "graz: waiting for vienna, which has reserved Ana", "vienna: taking over at hotel",
        "vienna: hotel: done", "vienna: dinner: done", "vienna: finished", "graz: coach: done", "graz: finished")
@@ -77,11 +47,10 @@ expect("run graz.json", 0, "graz: waiting for vienna, which has reserved Ana", "
 def desk_with_a_bad_log():
     new_desk("a-coach", "b-coach", "sent", "tried")
     Path("logs/a.log").mkdir(parents=True)
-    times = {"kind": "coach", "to": "10:00", "from": "08:00"}
     for number, change, musician in [(1, "a", "Ana"), (2, "b", "Bo")]:
-        write_record(number, change, musician,
-                     [step("coach", f"{change}-coach", arrangement=times), step("hotel", f"{change}-hotel")])
-    write_record(3, "c", "Cy", VIENNA, **AT_HOTEL)
+        steps = [step("coach", f"{change}-coach", "10:00", "08:00"), step("hotel", f"{change}-hotel")]
+        write_record(number, change, [musician], steps, "", attempt="started")
+    write_record(3, "c", ["Cy"], VIENNA, **AT_HOTEL)
 
 
 BAD_LOG = "rebook: ./logs/a.log: it's a folder\n"

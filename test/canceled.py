@@ -91,4 +91,4 @@ Phone calls
 
 new_desk()
 write_plan("vienna", ["Ana", "\u200b"], [step("coach", "coach")])
-expect("run plan.json", 2, error="rebook: plan.json: a musician's name can't be blank\n")
+expect("run vienna.json", 2, error="rebook: vienna.json: a musician's name can't be blank\n")

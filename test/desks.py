@@ -22,10 +22,10 @@ def step(name, booking, to=None, was=None, kind=None, **fields):
 
 
 def write_plan(change, musicians, steps):
-    Path("plan.json").write_text(json.dumps({"id": change, "musicians": musicians, "steps": steps}))
+    Path(f"{change}.json").write_text(json.dumps({"id": change, "musicians": musicians, "steps": steps}))
 
 
-# It's a record from before there was an `undo`.
+# Unless `state` adds them, it has none of the fields that came with `undo` and later.
 def write_record(number, change, musicians, steps, passed, **state):
     record = {"number": number, "plan": {"id": change, "musicians": musicians, "steps": steps},
               "passed": passed.split(), "is_unwinding": False, "setback": "", "attempt": "untouched", **state}

@@ -25,7 +25,7 @@ Phone calls
   none
 """.splitlines())
 write_plan("vienna", ["Ana Ruiz", "Bo"], VIENNA)
-expect("run plan.json", 0, "vienna: coach: done", "vienna: hotel: done", "vienna: finished")
+expect("run vienna.json", 0, "vienna: coach: done", "vienna: hotel: done", "vienna: finished")
 expect("forget vienna", 2, error="rebook: vienna can't be forgotten: it's finished\n")
 
 # One that failed is forgotten while an abandoned change has its musician.
@@ -58,8 +58,8 @@ Path("owners").mkdir()
 with open("owners/graz", "w") as lock:
     fcntl.flock(lock, fcntl.LOCK_EX)
     expect("forget graz", 0, "graz: forgotten")
-    waiter = subprocess.Popen([PROGRAM, "--desk", ".", "run", "plan.json"], stdout=subprocess.DEVNULL)
-    expect("run plan.json --wait 0s", 4, "graz: somebody is working on it, so nothing was recorded")
+    waiter = subprocess.Popen([PROGRAM, "--desk", ".", "run", "graz.json"], stdout=subprocess.DEVNULL)
+    expect("run graz.json --wait 0s", 4, "graz: somebody is working on it, so nothing was recorded")
     expect("settle", 0)
     assert waiter.poll() is None
 assert waiter.wait() == 0 and Path("taxi").exists()
@@ -70,6 +70,6 @@ LONG = "x" * 200
 write_plan(LONG, ["Ana"], [step("taxi", "taxi", run="echo no cabs; false")])
 SETBACK = "taxi: its command exited with 1"
 for count in [1, 2]:
-    expect("run plan.json", 1, f"{LONG}: turning back: {SETBACK}", f"{LONG}: undone ({SETBACK})")
+    expect(f"run {LONG}.json", 1, f"{LONG}: turning back: {SETBACK}", f"{LONG}: undone ({SETBACK})")
     expect(f"forget {LONG}", 0, f"{LONG}: forgotten")
     assert Path(f"logs/{LONG}.log").read_text().count("no cabs") == count

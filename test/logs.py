@@ -12,7 +12,7 @@ write_plan("vienna", ["Ana"], [
     step("freight", "freight", run="echo waybill 4711; touch freight"),
     step("hotel", "hotel", run="echo few rooms > /dev/stderr; echo room 4 | tee /dev/stderr > hotel; echo paid > /dev/stdout"),
     step("log", "log", run="false", check="grep -qx paid logs/vienna.log || exit 3")])
-expect("run plan.json", 0, "vienna: freight: done", "vienna: hotel: done", "vienna: log: already in place",
+expect("run vienna.json", 0, "vienna: freight: done", "vienna: hotel: done", "vienna: log: already in place",
        "vienna: finished")
 printed = [line for line in Path("logs/vienna.log").read_text().splitlines() if not line.startswith("--- ")]
 assert printed == ["waybill 4711", "few rooms", "room 4", "paid"], printed
@@ -36,7 +36,7 @@ for writer in WRITERS:
                  check=f"{line}; test -e coach || exit 3"),
             step("taxi", "taxi", check="false")])
         setback = "taxi: its check exited with 1, and didn't answer 0 or 3"
-        expect("run plan.json", 1, "tour: coach: done", f"tour: turning back: {setback}", "tour: coach: undone",
+        expect("run tour.json", 1, "tour: coach: done", f"tour: turning back: {setback}", "tour: coach: undone",
                f"tour: undone ({setback})")
         check, run, undo = ([f"{verb} coach", "before", "new", "after"] for verb in ["check", "run", "undo"])
         assert logged("tour") == check + run + check + ["check taxi"] + check + undo + check, (line, logged("tour"))
@@ -44,7 +44,7 @@ for writer in WRITERS:
 # A lot of output is all kept, and what's left running doesn't hold the command up.
 new_desk()
 write_plan("tour", ["Ana"], [step("coach", "coach", run="seq 1000000; setsid sleep 600 & touch coach")])
-printed = subprocess.check_output([PROGRAM, "--desk", ".", "run", "plan.json"], text=True, timeout=60)
+printed = subprocess.check_output([PROGRAM, "--desk", ".", "run", "tour.json"], text=True, timeout=60)
 assert printed == "tour: coach: done\ntour: finished\n", printed
 assert logged("tour") == ["check coach", "run coach", *map(str, range(1, 1000001)), "check coach"]
 
@@ -52,7 +52,7 @@ assert logged("tour") == ["check coach", "run coach", *map(str, range(1, 1000001
 new_desk()
 write_plan("tour", ["Ana"], [step("coach", "coach", timeout_seconds=1,
                                   run="trap 'echo giving up; exit 1' TERM; sleep 600 & wait")])
-expect("run plan.json", 1, "tour: turning back: coach: its command timed out", "tour: undone (coach: its command timed out)")
+expect("run tour.json", 1, "tour: turning back: coach: its command timed out", "tour: undone (coach: its command timed out)")
 assert "giving up" in logged("tour")
 
 
@@ -67,7 +67,7 @@ def wait_until(is_so):
 new_desk()
 write_plan("tour", ["Ana"], [step("coach", "coach", timeout_seconds=60, run=(
     "touch began; for _ in $(seq 600); do test -e go && break; sleep 0.05; done; seq 100000 && touch coach"))])
-owner = subprocess.Popen([PROGRAM, "--desk", ".", "run", "plan.json"], stdout=subprocess.DEVNULL)
+owner = subprocess.Popen([PROGRAM, "--desk", ".", "run", "tour.json"], stdout=subprocess.DEVNULL)
 wait_until(Path("began").exists)
 owner.send_signal(signal.SIGSTOP)
 subprocess.run(["pkill", "-KILL", "-P", str(owner.pid), "-f", "^stet-exec"], check=True)

@@ -73,7 +73,7 @@ expect("undo strike", 3, "strike: waiting for graz, which has reserved Ana", "gr
        "graz: coach: done", f"graz: turning back: {LEFT}", "graz: coach: undone", f"graz: undone ({LEFT})",
        *TAKEN_BACK[:2], CALL)
 write_plan("linz", ["Bo"], [step("taxi", "taxi")])
-expect("run plan.json", 4, "linz: waiting for strike, which has reserved Bo", "strike: taking over at coach", CALL,
+expect("run linz.json", 4, "linz: waiting for strike, which has reserved Bo", "strike: taking over at coach", CALL,
        "linz: not started, since its musicians are still reserved")
 
 # The change in its way finishes, and so comes to rest on it.
@@ -95,7 +95,7 @@ LONG = "x" * 200
 write_plan(LONG, ["Ana"], [step("coach", "coach"), step(
     "freight", "sent", **IRREVERSIBLE, timeout_seconds=60,
     check="touch checking; until test -e go; do sleep 0.05; done; exit 3")])
-owner = subprocess.Popen([PROGRAM, "--desk", ".", "run", "plan.json"], stdout=subprocess.DEVNULL)
+owner = subprocess.Popen([PROGRAM, "--desk", ".", "run", f"{LONG}.json"], stdout=subprocess.DEVNULL)
 while not Path("checking").exists():
     assert owner.poll() is None
     time.sleep(0.05)
@@ -111,7 +111,7 @@ for count in range(40):
     new_desk("coach", "table", "adler")
     write_strike()
     write_plan("encore", ["Ana"], [step("hotel", "adler", "Adler")])
-    commands = sorted([["undo", "strike"], ["run", "plan.json"]], reverse=count % 2 == 0)
+    commands = sorted([["undo", "strike"], ["run", "encore.json"]], reverse=count % 2 == 0)
     racers = {command[0]: subprocess.Popen([PROGRAM, "--desk", ".", *command], stdout=subprocess.DEVNULL,
                                            stderr=subprocess.DEVNULL) for command in commands}
     ending = (racers["run"].wait(), racers["undo"].wait(), Path("adler").exists(), Path("coach").exists())
