@@ -1,5 +1,8 @@
 // Runs the commands that a change supplies for its current step. They run in the desk, which is the
 // one folder that whoever takes over is sure to have.
+//
+// The runtime starts each command under a keeper: a process that kills all that the command has
+// started, once the command or this program ends.
 import exec
 import io
 import net
@@ -63,8 +66,8 @@ const time_to_clean_up = 2s
 const lock_descriptor = 50  // Scripts use the low numbers for their own files.
 
 // Runs the line in $1 under a subshell that only waits for it, and so keeps the locks even if the
-// line closes them, as ssh does. The outer shell can't do that, since it dies if the process that
-// tracks its tree is killed. Each `exit` stops a shell from being replaced by what it runs.
+// line closes them, as ssh does. The outer shell can't do that, since it dies if the keeper is
+// killed. Each `exit` stops a shell from being replaced by what it runs.
 const lock_holder = `(/bin/sh -c "$1"; exit); exit`
 
 // Copies a command's output to the log. If that can't be written, it goes on reading, or the
@@ -82,7 +85,7 @@ fn execute(hold: Hold, change: Change, verb: Str, line: Str) -> Ending {
 
   step = change.step()
 
-  // If the process that tracks a tree is killed, the command seems to end but its children run on.
+  // If the keeper is killed, the command seems to end but its children run on.
   command_lock = hold.lock_for_command(time_to_clean_up)
     else fail Unstoppable { id: change.plan.id }
   (owners_copy, commands_copy) = (copy_for_child(hold.lock), copy_for_child(command_lock))

@@ -27,3 +27,7 @@ wait_for_file() {
   echo "$1 never appeared"
   exit 1
 }
+
+# Prints the id of the keeper of the rebook whose id is $1. That's the process that kills a command's
+# tree when the command or its owner ends.
+keeper_of() { pgrep -P "$1" -f '^stet-exec'; }

@@ -9,6 +9,8 @@ import time
 from concurrent.futures import ThreadPoolExecutor
 from pathlib import Path
 
+from processes import keeper_of, wait_for_file
+
 # It keeps none of the descriptors that it was given, and books once the file `go` appears.
 BOOK = """
 import os, time
@@ -46,12 +48,9 @@ def try_case(number, line, victims):
                                 stdout=subprocess.DEVNULL, stderr=subprocess.DEVNULL)
 
     owner = start("run", desk / "change")
-    while not (desk / "began").exists():
-        assert owner.poll() is None, line
-        time.sleep(0.05)
+    wait_for_file(desk / "began", owner)
 
-    # The keeper is the process that kills a command's tree when the owner dies.
-    keeper = int(subprocess.check_output(["pgrep", "-P", str(owner.pid), "-f", "^stet-exec"]))
+    keeper = keeper_of(owner)
     if victims == "both":
         owner.send_signal(signal.SIGSTOP)
     if victims != "owner":

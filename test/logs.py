@@ -1,11 +1,12 @@
 #!/usr/bin/env python3
 """All that a command prints is added to its change's log, and nothing there is lost."""
+import os
 import signal
 import subprocess
-import time
 from pathlib import Path
 
 from desks import PROGRAM, expect, new_desk, step, write_plan
+from processes import keeper_of, wait_for_file, wait_until
 
 new_desk()
 write_plan("vienna", ["Ana"], [
@@ -55,22 +56,14 @@ write_plan("tour", ["Ana"], [step("coach", "coach", timeout_seconds=1,
 expect("run tour.json", 1, "tour: turning back: coach: its command timed out", "tour: undone (coach: its command timed out)")
 assert "giving up" in logged("tour")
 
-
-def wait_until(is_so):
-    deadline = time.monotonic() + 30
-    while not is_so():
-        assert time.monotonic() < deadline
-        time.sleep(0.05)
-
-
-# A command that runs on, though rebook and its helper are killed, can still print and book.
+# A command that runs on, though rebook and its keeper are killed, can still print and book.
 new_desk()
 write_plan("tour", ["Ana"], [step("coach", "coach", timeout_seconds=60, run=(
     "touch began; for _ in $(seq 600); do test -e go && break; sleep 0.05; done; seq 100000 && touch coach"))])
 owner = subprocess.Popen([PROGRAM, "--desk", ".", "run", "tour.json"], stdout=subprocess.DEVNULL)
-wait_until(Path("began").exists)
+wait_for_file("began", owner)
 owner.send_signal(signal.SIGSTOP)
-subprocess.run(["pkill", "-KILL", "-P", str(owner.pid), "-f", "^stet-exec"], check=True)
+os.kill(keeper_of(owner), signal.SIGKILL)
 owner.kill()
 owner.wait()
 Path("go").touch()

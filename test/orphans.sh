@@ -33,7 +33,7 @@ start_owner() {
   "$PROGRAM" --desk desk run change.json > /dev/null &
   owner=$!
   wait_for_file "desk/$1.orphan"
-  keeper=$(pgrep -P $owner -f '^stet-exec')
+  keeper=$(keeper_of $owner)
 }
 
 # A suspended owner isn't dead. When it's killed, the orphan goes too.
@@ -46,7 +46,7 @@ kill -KILL $owner
 expect_exit 1 rebook run change.json --wait 30s
 expect_text out 'first: undone (freight: its command was interrupted)'
 
-# If the process that would kill the orphan dies as well, the orphan keeps the change locked.
+# If the keeper dies as well, the orphan keeps the change locked.
 start_owner second
 kill -STOP $owner
 kill -KILL "$keeper" $owner

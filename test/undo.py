@@ -1,10 +1,10 @@
 #!/usr/bin/env python3
 """With a real shell and disk, a change is taken back or called off, or `undo` says why not."""
 import subprocess
-import time
 from pathlib import Path
 
 from desks import PROGRAM, expect, new_desk, step, write_plan, write_record
+from processes import wait_for_file
 
 
 def write_strike(coach_undo="rm coach", hotel_undo="rm adler", passed="made found made", **state):
@@ -96,9 +96,7 @@ write_plan(LONG, ["Ana"], [step("coach", "coach"), step(
     "freight", "sent", **IRREVERSIBLE, timeout_seconds=60,
     check="touch checking; until test -e go; do sleep 0.05; done; exit 3")])
 owner = subprocess.Popen([PROGRAM, "--desk", ".", "run", f"{LONG}.json"], stdout=subprocess.DEVNULL)
-while not Path("checking").exists():
-    assert owner.poll() is None
-    time.sleep(0.05)
+wait_for_file("checking", owner)
 expect(f"undo {LONG} --wait 0s", 4, f"{LONG}: calling it off", f"{LONG}: unsettled (at freight)")
 Path("go").touch()
 assert owner.wait() == 1 and not Path("sent").exists() and not Path("coach").exists()

@@ -3,7 +3,7 @@
 set -eu
 . "$(dirname "$0")/helpers.sh"
 
-# Each owner dies with its coach booked. The undo of the first hangs, and will outlive its tracker.
+# Each owner dies with its coach booked. The undo of the first hangs, and will outlive its keeper.
 echo 'touch "$REBOOK_CHANGE.coach"; echo $$ > "$REBOOK_CHANGE.began"; exec sleep 60' > desk/book
 echo 'echo $$ > orphan; exec sleep 60' > desk/a.undo
 echo 'rm b.coach' > desk/b.undo
@@ -21,7 +21,7 @@ done
 reporter=$!
 wait_for_file desk/orphan
 trap 'kill "$(cat desk/orphan)"' EXIT
-kill -KILL "$(pgrep -P $reporter -f '^stet-exec')"
+kill -KILL "$(keeper_of $reporter)"
 code=0
 wait $reporter || code=$?
 
