@@ -7,6 +7,9 @@ from pathlib import Path
 
 TOP, PROGRAM = os.getcwd(), os.path.abspath(os.environ["PROGRAM"])
 
+# The state of a record that `undo` has turned back.
+ON_REQUEST = {"is_unwinding": True, "setback": "taken back on request"}
+
 
 def new_desk(*bookings):
     os.chdir(tempfile.mkdtemp(dir=TOP))
