@@ -5,8 +5,8 @@ from pathlib import Path
 from desks import ON_REQUEST, expect, new_desk, step, write_record
 
 
-def write_vienna(passed, undo="rm booked listed", **state):
-    hotel = step("hotel", "booked", "Adler", "Post", check="test -e listed || exit 3", undo=undo)
+def write_vienna(passed, undo="rm booked listed", check="test -e listed || exit 3", **state):
+    hotel = step("hotel", "booked", "Adler", "Post", check=check, undo=undo)
     write_record(1, "vienna", ["Ana"], [hotel], passed, **state)
 
 
@@ -39,3 +39,11 @@ expect("settle", 3, "vienna: taking over at hotel",
        "vienna: needs a phone call (hotel: its undo command couldn't be started (it's too large))")
 Path("listed").unlink()
 expect("settle", 3, "vienna: taking over at hotel", DISPUTED)
+
+# A remembered call outlasts a check that misses the room, and the room is undone once one sees it.
+new_desk("booked")
+write_vienna("made", undo="rm booked", check="test -e asked || { touch asked; exit 3; }; test -e booked || exit 3",
+             confirmed_step=0, taken_back_after=1, **ON_REQUEST)
+expect("settle", 3, "vienna: taking over at hotel", DISPUTED)
+expect("settle vienna", 0, "vienna: taking over at hotel", "vienna: hotel: undone",
+       "vienna: undone (taken back on request)")
