@@ -1,35 +1,10 @@
-// The report: each traveler's arrangements, the changes that are still open, and the calls to make.
+// Lays out the report: each traveler's arrangements, the open changes, and the calls to make.
 import io
-import shlex
 import unicode
+import ./calls
 import ./change { Change }
-import ./plan { Arrangement, name_key }
-
-// Travelers and their entries are found by `name_key`.
-type Travelers = Map<Text, Traveler>
-type Traveler { name: Text, reserved_by: Text? = none, entries: Map<Text, Entry> = Map() }
-
-// What a traveler has of one kind, such as a hotel.
-type Entry {
-  kind: Text,
-  details: Text? = none,
-  is_unconfirmed: Bool = false,
-  latest_change: Text? = none,
-}
-
-// The bookings of one traveler and kind that changes have made and then undone, or are undoing.
-// Later changes may mention them, and mustn't bring them back.
-type Canceled {
-  // The `name_key` of each, and the last change that could have met it while it stood.
-  bookings: Map<Text, Int> = Map(),
-  outdated_up_to: Int? = none,  // The last change that could have met any of them.
-}
-
-// They're found by the `name_key` of the traveler and of the kind.
-type Cancellations = Map<(Text, Text), Canceled>
-
-const nothing_canceled = Canceled {}
-const no_details = "nothing on record"
+import ./plan { name_key }
+import ./travelers { Traveler }
 
 // `changes` are in the order that they began.
 pub fn print(changes: [Change], forgotten: [Change]) {
@@ -41,18 +16,21 @@ pub fn print(changes: [Change], forgotten: [Change]) {
 fn render(changes: [Change], forgotten: [Change] = []) -> Text {
   // No phone call is left out, whichever way its change is going.
   claim every change in changes {
-    if change.problem is some(problem) { result.contains(phone_call(change, problem)) }
+    if change.problem is some(problem) { result.contains(calls.describe(change, problem)) }
   }
 
   // Nor is any traveler.
-  claim every _, traveler in travelers(changes, forgotten) { result.contains(traveler.render()) }
+  claim every _, traveler in travelers.after_changes(changes, forgotten) {
+    result.contains(render_traveler(traveler))
+  }
 
-  by_name = travelers(changes, forgotten).values().sorted_by(traveler => name_key(traveler.name))
+  everyone = travelers.after_changes(changes, forgotten)
+  by_name = everyone.values().sorted_by(traveler => name_key(traveler.name))
   open = changes.filter(each => not each.is_settled())
   sections: List<Text> = [
-    section("Travelers", by_name.map(traveler => traveler.render())),
+    section("Travelers", by_name.map(traveler => render_traveler(traveler))),
     section("Unsettled changes", open.map(each => "  {each.plan.id}: {each.status()}\n")),
-    section("Phone calls", open.filter_map(each => phone_call(each, try each.problem))),
+    section("Phone calls", open.filter_map(each => calls.describe(each, try each.problem))),
   ]
 
   sections.join("\n")
@@ -65,267 +43,13 @@ fn section(title: Str, items: [Text]) -> Text {
   "{title}\n{if items.is_empty() { "  none\n" } else { items.join("") }}"
 }
 
-// A musician is in one change at a time, so replaying the changes in order gives what they have
-// now.
-fn travelers(changes: [Change], forgotten: [Change]) -> Travelers {
-  // A step that's in doubt is marked for everyone whom it's for, whatever comes after it.
-  claim every change in changes {
-    every at in 0..change.plan.steps.size { marks_doubt(result, change, at) }
-  }
-
-  // All that's left of a forgotten change is what it canceled.
-  var everyone = Map<Text, Traveler>(), cancellations = Map<(Text, Text), Canceled>()
-  var oldest_last = forgotten.sorted_by(each => each.number)
-  oldest_last.reverse()
-  for change in changes {
-    while oldest_last.last() is some(gone) and gone.number < change.number {
-      note_cancellations(edit cancellations, gone)
-      _ = oldest_last.pop()
-    }
-
-    replay(edit everyone, change, cancellations)
-    note_cancellations(edit cancellations, change)
-  }
-
-  everyone
-}
-
-fn note_cancellations(edit cancellations: Cancellations, change: Change) {
-  if not change.is_unwinding { return }
-
-  // Unless it was taken back, it has had its musicians all along.
-  last_to_meet = change.taken_back_after else change.number
-  for at, origin in origins(change) {
-    step = change.plan.steps[at]
-    (some(:made | :undone), some(arrangement)) =
-      (change.passed.get(origin), step.arrangement) else continue
-    (kind, booking) = (name_key(arrangement.kind), name_key(arrangement.to))
-    for name in change.plan.musicians_of(step) {
-      cancellations.get_or_insert((name_key(name), kind), Canceled {}).add(booking, last_to_meet)
-    }
-  }
-}
-
-fn Canceled.add(edit self, booking: Str, last_to_meet: Int) {
-  edit known = @bookings.get_or_insert(booking, last_to_meet)
-  known = max(known, last_to_meet)
-  @outdated_up_to = max(last_to_meet, @outdated_up_to else last_to_meet)
-}
-
-// Whether this step only tells of how things stood before one of them was taken back. A change
-// that isn't undone still counts, unless it only found that very booking.
-fn Canceled.outdates(self, change: Change, at: Int, arrangement: Arrangement) -> Bool {
-  last_outdated = @outdated_up_to else return false
-  if change.number > last_outdated { return false }
-  if change.is_undone() { return true }
-
-  change.passed.get(at) == :found
-    and @bookings.get(name_key(arrangement.to)) is some(last_to_meet)
-    and change.number <= last_to_meet
-}
-
-fn replay(edit everyone: Travelers, change: Change, cancellations: Cancellations) {
-  claim keeps_marks(old everyone, everyone)
-  claim every at in 0..change.plan.steps.size { marks_doubt(everyone, change, at) }
-
-  for name in change.plan.musicians {
-    invariant keeps_marks(old everyone, everyone)
-
-    edit traveler = everyone.get_or_insert(name_key(name), Traveler { name })
-    if not change.is_settled() { traveler.reserved_by = change.plan.id }
-  }
-
-  for at, origin in origins(change) {
-    replay_step(edit everyone, change, at, origin, cancellations)
-  }
-}
-
-// For each step, the position of the one that it's shown like. That's its own, unless the change
-// has turned back, and the step only found what an earlier one had made. If several had, it's the
-// last of those that still stand.
-fn origins(change: Change) -> List<Int> {
-  claim result.size == change.plan.steps.size
-  claim every at, origin in result { origin == at or change.passed.get(at) == :found }
-
-  var positions = List.filled_by(change.plan.steps.size, at => at)
-  if not change.is_unwinding { return positions }
-
-  var makers = Map<(Text, Text), Int>()
-  for at, fate in change.passed {
-    arrangement = change.plan.steps[at].arrangement else continue
-    booking = (name_key(arrangement.kind), name_key(arrangement.to))
-    if fate == :found {
-      positions[at] = makers.get(booking) else at
-    } else if fate == :made or not makers.has(booking) {
-      makers[booking] = at
-    }
-  }
-
-  positions
-}
-
-fn replay_step(
-  edit everyone: Travelers,
-  change: Change,
-  at: Int,
-  origin: Int,
-  cancellations: Cancellations,
-) {
-  proved require origin == at or change.passed.get(at) == :found
-  claim keeps_marks(old everyone, everyone)
-  claim marks_doubt(everyone, change, at)
-
-  step = change.plan.steps[at]
-  arrangement = step.arrangement else return
-  kind = name_key(arrangement.kind)
-  names = change.plan.musicians_of(step)
-  for count, name in names {
-    invariant keeps_marks(old everyone, everyone)
-    invariant if is_in_doubt(change, at) {
-      every earlier in names[..count] { is_marked(everyone, name_key(earlier), kind) }
-    }
-
-    key = name_key(name)
-    edit traveler = everyone.get(key) else panic("a step's musicians are its change's")
-    edit entry = traveler.entries.get_or_insert_by(kind, () => Entry { kind: arrangement.kind })
-    canceled = cancellations.get((key, kind)) else nothing_canceled
-    if not canceled.outdates(change, at, arrangement) {
-      entry.apply(change, at, origin, arrangement, canceled)
-    }
-  }
-}
-
-spec fn marks_doubt(everyone: Travelers, change: Change, at: Int) -> Bool {
-  if is_in_doubt(change, at) and change.plan.steps[at].arrangement is some(arrangement) {
-    every name in (change.plan.steps[at].musicians else change.plan.musicians) {
-      is_marked(everyone, name_key(name), name_key(arrangement.kind))
-    }
+fn render_traveler(traveler: Traveler) -> Text {
+  heading = if traveler.reserved_by is some(id) {
+    "{traveler.name} (reserved by {id})"
   } else {
-    true
-  }
-}
-
-spec fn keeps_marks(was: Travelers, now: Travelers) -> Bool {
-  every name: Text {
-    every kind: Text {
-      if is_marked(was, name, kind) { is_marked(now, name, kind) }
-    }
-  }
-}
-
-// Whether the change is at this step, and either its command or its undo may have run with no check
-// to confirm it, or it needs a phone call.
-spec fn is_in_doubt(change: Change, at: Int) -> Bool {
-  is_current = if change.is_unwinding {
-    change.passed.get(at) == :made
-      and every later in (at + 1)..change.passed.size { change.passed[later] != :made }
-  } else {
-    at == change.passed.size and at < change.plan.steps.size
+    traveler.name
   }
 
-  is_current and (change.attempt is :started | :reported or change.problem is not none)
-}
-
-spec fn is_marked(everyone: Travelers, name: Text, kind: Text) -> Bool {
-  everyone.get(name) is some(traveler)
-    and traveler.entries.get(kind) is some(entry)
-    and entry.is_unconfirmed
-}
-
-// Takes in the step at `at`, whose arrangement is of this entry's kind. It's shown like the one at
-// `origin`.
-fn Entry.apply(
-  edit self,
-  change: Change,
-  at: Int,
-  origin: Int,
-  arrangement: Arrangement,
-  canceled: Canceled,
-) {
-  claim @is_unconfirmed == (old @is_unconfirmed or is_in_doubt(change, origin))
-
-  // A second step's `from` is what the first would have made, and that may never have happened.
-  if @details is none and @latest_change != change.plan.id {
-    // A change's file may have been written before the booking in its `from` was canceled.
-    if arrangement.from is some(from) and not canceled.bookings.has(name_key(from)) {
-      @details = from
-    }
-  }
-
-  @latest_change = change.plan.id
-  was_found = change.passed.get(at) == :found
-  if change.position() == origin and (change.attempt != :untouched or change.problem is not none) {
-    if was_found and @is_unconfirmed { return }  // The row has this doubt already.
-    @details = "{arrangement.to}, or else {@details else no_details}"
-    @is_unconfirmed = true
-  } else if was_found and @is_unconfirmed {
-    // It was there before, so it says nothing of the step that's in doubt.
-    found = details_after(change, origin, arrangement, none) else return
-    @details = "{@details else no_details} (already in place: {found})"
-  } else {
-    @details = details_after(change, origin, arrangement, @details)
-  }
-}
-
-fn Entry.text(self) -> Text {
-  claim if @is_unconfirmed { result.starts_with("UNCONFIRMED: ") }
-
-  details = @details else no_details
-  if @is_unconfirmed { "UNCONFIRMED: {details}" } else { details }
-}
-
-// What a traveler has, given a step that isn't in doubt and what they had before it.
-fn details_after(change: Change, at: Int, arrangement: Arrangement, earlier: Text?) -> Text? {
-  match change.passed.get(at) {
-    some(:made) if change.is_unwinding => "{arrangement.to} (to be undone)"
-    some(:made) if not change.is_committed() and not change.is_settled() =>
-      "{arrangement.to} (may yet be undone)"
-    some(:made | :found) => arrangement.to
-    none if not change.is_unwinding => "{earlier else no_details} (planned: {arrangement.to})"
-    some(:undone) | none => earlier
-  }
-}
-
-fn Traveler.render(self) -> Text {
-  heading = if @reserved_by is some(id) { "{@name} (reserved by {id})" } else { @name }
-  rows: List<List<Text>> = @entries.values().map(entry => [entry.kind, entry.text()])
+  rows: List<List<Text>> = traveler.entries.values().map(entry => [entry.kind, entry.text()])
   "  {heading}\n{unicode.format_table(rows, []).lines().map(row => "    {row}\n").join("")}"
-}
-
-fn phone_call(change: Change, problem: Str) -> Text {
-  // It says whom to call, and about which step.
-  claim result.starts_with(
-    "  {change.plan.id}, {change.step().name}: call {change.step().phone else "the supplier"}\n"
-  )
-
-  id = change.plan.id
-  step = change.step()
-  (request, answer) = request_and_answer(change)
-
-  // Without `--`, a name that starts with a hyphen would be read as an option.
-  separator = if id.starts_with("-") or step.name.starts_with("-") { "-- " } else { "" }
-  """
-      {id}, {step.name}: call {step.phone else "the supplier"}
-        For:  {change.plan.musicians_of(step).join(", ")}
-        Why:  {problem} (see logs/{id}.log)
-        Ask:  {request}
-        Then: rebook --desk FOLDER confirm {separator}{shlex.join([id, step.name])} {answer}
-
-    """
-}
-
-// What to ask for on the phone, and what to tell `confirm` afterward.
-fn request_and_answer(change: Change) -> (Text, Text) {
-  // It asks for a step to be canceled just when the other commands expect that.
-  claim if change.problem is not none {
-    (result.1 == "not-in-place") == change.is_awaiting_cancellation()
-  }
-
-  if change.is_committed() {
-    ("to have it put in place, since the change can't be undone", "in-place")
-  } else if change.step().irreversible {
-    ("whether it went through, which decides the whole change", "in-place (or not-in-place)")
-  } else {
-    ("to have it canceled if it went through", "not-in-place")
-  }
 }

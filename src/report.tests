@@ -1,6 +1,7 @@
 import ./change { Fate }
-import ./plan { Label, Plan, Step }
+import ./plan { Arrangement, Label, Plan, Step }
 import ./samples { sample_plan, sample_step }
+import ./travelers { no_details }
 import ./undoable
 
 fn after_steps(plan: Plan, count: Int) -> Change {
@@ -478,7 +479,7 @@ fn book_stays(number: Int, stays: [Stay], edit booked: List<House>) -> Change {
 }
 
 fn hotel_of(name: Str, changes: [Change], forgotten: [Change] = []) -> Text {
-  traveler = travelers(changes, forgotten).get(name_key(name)) else return no_details
+  traveler = travelers.after_changes(changes, forgotten).get(name_key(name)) else return no_details
   traveler.entries.get("hotel")?.text() else no_details
 }
 
