@@ -1,4 +1,5 @@
 // Works out what each traveler has, from the records of their changes.
+import ./cancellations { CanceledBookings, Cancellations }
 import ./change { Change }
 import ./plan { Arrangement, name_key }
 
@@ -14,18 +15,6 @@ pub type Entry {
   latest_change: Text? = none,
 }
 
-// The bookings of one traveler and kind that changes have made and then undone, or are undoing.
-// Later changes may mention them, and mustn't bring them back.
-type Canceled {
-  // The `name_key` of each, and the last change that could have met it while it stood.
-  bookings: Map<Text, Int> = Map(),
-  outdated_up_to: Int? = none,  // The last change that could have met any of them.
-}
-
-// They're found by the `name_key` of the traveler and of the kind.
-type Cancellations = Map<(Text, Text), Canceled>
-
-const nothing_canceled = Canceled {}
 pub const no_details = "nothing on record"
 
 // A musician is in one change at a time, so replaying the changes in order gives what they have
@@ -36,55 +25,20 @@ pub fn after_changes(changes: [Change], forgotten: [Change]) -> Travelers {
     every at in 0..change.plan.steps.size { marks_doubt(result, change, at) }
   }
 
-  // All that's left of a forgotten change is what it canceled.
-  var everyone = Map<Text, Traveler>(), cancellations = Map<(Text, Text), Canceled>()
-  var oldest_last = forgotten.sorted_by(each => each.number)
-  oldest_last.reverse()
+  forgotten_in_order = forgotten.sorted_by(each => each.number)
+  var forgotten_to_come = forgotten_in_order[..]
+  var everyone = Map<Text, Traveler>(), cancellations = Cancellations.new()
   for change in changes {
-    while oldest_last.last() is some(gone) and gone.number < change.number {
-      note_cancellations(edit cancellations, gone)
-      _ = oldest_last.pop()
-    }
+    // A forgotten change isn't shown, but what it canceled counts for those that began after it.
+    count_before = forgotten_to_come.partition_point(each => each.number < change.number)
+    for each in forgotten_to_come[..count_before] { cancellations.add_those_of(each) }
+    forgotten_to_come = forgotten_to_come[count_before..]
 
     replay(edit everyone, change, cancellations)
-    note_cancellations(edit cancellations, change)
+    cancellations.add_those_of(change)
   }
 
   everyone
-}
-
-fn note_cancellations(edit cancellations: Cancellations, change: Change) {
-  if not change.is_unwinding { return }
-
-  // Unless it was taken back, it has had its musicians all along.
-  last_to_meet = change.taken_back_after else change.number
-  for at, origin in origins(change) {
-    step = change.plan.steps[at]
-    (some(:made | :undone), some(arrangement)) =
-      (change.passed.get(origin), step.arrangement) else continue
-    (kind, booking) = (name_key(arrangement.kind), name_key(arrangement.to))
-    for name in change.plan.musicians_of(step) {
-      cancellations.get_or_insert((name_key(name), kind), Canceled {}).add(booking, last_to_meet)
-    }
-  }
-}
-
-fn Canceled.add(edit self, booking: Str, last_to_meet: Int) {
-  edit known = @bookings.get_or_insert(booking, last_to_meet)
-  known = max(known, last_to_meet)
-  @outdated_up_to = max(last_to_meet, @outdated_up_to else last_to_meet)
-}
-
-// Whether this step only tells of how things stood before one of them was taken back. A change
-// that isn't undone still counts, unless it only found that very booking.
-fn Canceled.outdates(self, change: Change, at: Int, arrangement: Arrangement) -> Bool {
-  last_outdated = @outdated_up_to else return false
-  if change.number > last_outdated { return false }
-  if change.is_undone() { return true }
-
-  change.passed.get(at) == :found
-    and @bookings.get(name_key(arrangement.to)) is some(last_to_meet)
-    and change.number <= last_to_meet
 }
 
 fn replay(edit everyone: Travelers, change: Change, cancellations: Cancellations) {
@@ -106,7 +60,7 @@ fn replay(edit everyone: Travelers, change: Change, cancellations: Cancellations
 // For each step, the position of the one that it's shown like. That's its own, unless the change
 // has turned back, and the step only found what an earlier one had made. If several had, it's the
 // last of those that still stand.
-fn origins(change: Change) -> List<Int> {
+pub fn origins(change: Change) -> List<Int> {
   claim result.size == change.plan.steps.size
   claim every at, origin in result { origin == at or change.passed.get(at) == :found }
 
@@ -151,8 +105,8 @@ fn replay_step(
     key = name_key(name)
     edit traveler = everyone.get(key) else panic("a step's musicians are its change's")
     edit entry = traveler.entries.get_or_insert_by(kind, () => Entry { kind: arrangement.kind })
-    canceled = cancellations.get((key, kind)) else nothing_canceled
-    if not canceled.outdates(change, at, arrangement) {
+    canceled = cancellations.of_row(key, kind)
+    if not canceled.hides_step(change, at, arrangement) {
       entry.apply(change, at, origin, arrangement, canceled)
     }
   }
@@ -203,16 +157,13 @@ fn Entry.apply(
   at: Int,
   origin: Int,
   arrangement: Arrangement,
-  canceled: Canceled,
+  canceled: CanceledBookings,
 ) {
   claim @is_unconfirmed == (old @is_unconfirmed or is_in_doubt(change, origin))
 
   // A second step's `from` is what the first would have made, and that may never have happened.
   if @details is none and @latest_change != change.plan.id {
-    // A change's file may have been written before the booking in its `from` was canceled.
-    if arrangement.from is some(from) and not canceled.bookings.has(name_key(from)) {
-      @details = from
-    }
+    if arrangement.from is some(from) and not canceled.hides_from(from) { @details = from }
   }
 
   @latest_change = change.plan.id
