@@ -2,8 +2,8 @@
 // them, and two rules keep that from bringing them back into the report: `hides_from` and
 // `hides_step`.
 import ./change { Change }
-import ./plan { Arrangement, name_key }
-import ./travelers
+import ./plan { name_key }
+import ./shown_steps { ShownStep }
 
 // A row is found by the `name_key` of its traveler and of its kind.
 pub type Cancellations { by_row: Map<(Text, Text), CanceledBookings> = Map() }
@@ -24,12 +24,11 @@ pub fn Cancellations.add_those_of(edit self, change: Change) {
 
   // Unless it was taken back, it has had its musicians all along.
   last_witness = change.taken_back_after else change.number
-  for at, origin in travelers.origins(change) {
-    step = change.plan.steps[at]
-    (some(:made | :undone), some(arrangement)) =
-      (change.passed.get(origin), step.arrangement) else continue
-    (kind, booking) = (name_key(arrangement.kind), name_key(arrangement.to))
-    for name in change.plan.musicians_of(step) {
+  for shown in shown_steps.of(change) {
+    // Only its own bookings count. On the way back, a step in doubt is one that's being undone.
+    if shown.standing is not :to_be_undone | :in_doubt | :undone { continue }
+    (kind, booking) = (name_key(shown.arrangement.kind), name_key(shown.arrangement.to))
+    for name in change.plan.musicians_of(shown.step) {
       @by_row.get_or_insert((name_key(name), kind), CanceledBookings {}).add(booking, last_witness)
     }
   }
@@ -51,17 +50,12 @@ pub fn CanceledBookings.hides_from(self, from: Str) -> Bool { @last_witnesses.ha
 
 // A step is ignored if it only tells of how things stood before one of them was taken back. A
 // change that isn't undone still counts, unless the step only found that very booking.
-pub fn CanceledBookings.hides_step(
-  self,
-  change: Change,
-  at: Int,
-  arrangement: Arrangement,
-) -> Bool {
+pub fn CanceledBookings.hides_step(self, change: Change, shown: ShownStep) -> Bool {
   last_of_any = @last_witness_of_any else return false
   if change.number > last_of_any { return false }
   if change.is_undone() { return true }
 
-  change.passed.get(at) == :found
-    and @last_witnesses.get(name_key(arrangement.to)) is some(last_witness)
+  shown.was_found
+    and @last_witnesses.get(name_key(shown.arrangement.to)) is some(last_witness)
     and change.number <= last_witness
 }

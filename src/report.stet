@@ -50,6 +50,6 @@ fn render_traveler(traveler: Traveler) -> Text {
     traveler.name
   }
 
-  rows: List<List<Text>> = traveler.entries.values().map(entry => [entry.kind, entry.text()])
+  rows: List<List<Text>> = traveler.rows.values().map(row => [row.kind, row.text()])
   "  {heading}\n{unicode.format_table(rows, []).lines().map(row => "    {row}\n").join("")}"
 }

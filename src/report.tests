@@ -480,7 +480,7 @@ fn book_stays(number: Int, stays: [Stay], edit booked: List<House>) -> Change {
 
 fn hotel_of(name: Str, changes: [Change], forgotten: [Change] = []) -> Text {
   traveler = travelers.after_changes(changes, forgotten).get(name_key(name)) else return no_details
-  traveler.entries.get("hotel")?.text() else no_details
+  traveler.rows.get("hotel")?.text() else no_details
 }
 
 // The Post was booked before the change began, so it's the one house that stays.

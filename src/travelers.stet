@@ -1,14 +1,15 @@
 // Works out what each traveler has, from the records of their changes.
 import ./cancellations { CanceledBookings, Cancellations }
 import ./change { Change }
-import ./plan { Arrangement, name_key }
+import ./plan { Label, name_key }
+import ./shown_steps { ShownStep, is_in_doubt, is_source_of_doubt }
 
-// Travelers and their entries are found by `name_key`.
+// Travelers and their rows are found by `name_key`.
 pub type Travelers = Map<Text, Traveler>
-pub data Traveler { name: Text, reserved_by: Text? = none, entries: Map<Text, Entry> = Map() }
+pub data Traveler { name: Text, reserved_by: Text? = none, rows: Map<Text, Row> = Map() }
 
 // What a traveler has of one kind, such as a hotel.
-pub type Entry {
+pub type Row {
   pub readonly kind: Text,
   details: Text? = none,
   is_unconfirmed: Bool = false,
@@ -52,64 +53,88 @@ fn replay(edit everyone: Travelers, change: Change, cancellations: Cancellations
     if not change.is_settled() { traveler.reserved_by = change.plan.id }
   }
 
-  for at, origin in origins(change) {
-    replay_step(edit everyone, change, at, origin, cancellations)
-  }
-}
-
-// For each step, the position of the one that it's shown like. That's its own, unless the change
-// has turned back, and the step only found what an earlier one had made. If several had, it's the
-// last of those that still stand.
-pub fn origins(change: Change) -> List<Int> {
-  claim result.size == change.plan.steps.size
-  claim every at, origin in result { origin == at or change.passed.get(at) == :found }
-
-  var positions = List.filled_by(change.plan.steps.size, at => at)
-  if not change.is_unwinding { return positions }
-
-  var makers = Map<(Text, Text), Int>()
-  for at, fate in change.passed {
-    arrangement = change.plan.steps[at].arrangement else continue
-    booking = (name_key(arrangement.kind), name_key(arrangement.to))
-    if fate == :found {
-      positions[at] = makers.get(booking) else at
-    } else if fate == :made or not makers.has(booking) {
-      makers[booking] = at
-    }
-  }
-
-  positions
+  for shown in shown_steps.of(change) { replay_step(edit everyone, change, shown, cancellations) }
 }
 
 fn replay_step(
   edit everyone: Travelers,
   change: Change,
-  at: Int,
-  origin: Int,
+  shown: ShownStep,
   cancellations: Cancellations,
 ) {
-  proved require origin == at or change.passed.get(at) == :found
   claim keeps_marks(old everyone, everyone)
-  claim marks_doubt(everyone, change, at)
+  claim if is_source_of_doubt(change, shown) {
+    every name in (shown.step.musicians else change.plan.musicians) {
+      is_marked(everyone, name_key(name), name_key(shown.arrangement.kind))
+    }
+  }
 
-  step = change.plan.steps[at]
-  arrangement = step.arrangement else return
-  kind = name_key(arrangement.kind)
-  names = change.plan.musicians_of(step)
+  kind = name_key(shown.arrangement.kind)
+  names = change.plan.musicians_of(shown.step)
   for count, name in names {
     invariant keeps_marks(old everyone, everyone)
-    invariant if is_in_doubt(change, at) {
+    invariant if is_source_of_doubt(change, shown) {
       every earlier in names[..count] { is_marked(everyone, name_key(earlier), kind) }
     }
 
     key = name_key(name)
     edit traveler = everyone.get(key) else panic("a step's musicians are its change's")
-    edit entry = traveler.entries.get_or_insert_by(kind, () => Entry { kind: arrangement.kind })
+    edit row = traveler.rows.get_or_insert_by(kind, () => Row { kind: shown.arrangement.kind })
     canceled = cancellations.of_row(key, kind)
-    if not canceled.hides_step(change, at, arrangement) {
-      entry.apply(change, at, origin, arrangement, canceled)
-    }
+    if canceled.hides_step(change, shown) { continue }
+
+    row.start_from(shown.arrangement.from, change.plan.id, canceled)
+    row.add_step(shown)
   }
+}
+
+// Takes a step's `from` as what the traveler had, if nothing better is known.
+fn Row.start_from(edit self, from: Label?, change_id: Str, canceled: CanceledBookings) {
+  claim @is_unconfirmed == old @is_unconfirmed
+
+  // A second step's `from` is what the first would have made, and that may never have happened.
+  if @latest_change == change_id { return }
+  @latest_change = change_id
+  if @details is none and from is some(had) and not canceled.hides_from(had) { @details = had }
+}
+
+fn Row.add_step(edit self, shown: ShownStep) {
+  claim @is_unconfirmed == (old @is_unconfirmed or shown.standing == :in_doubt)
+
+  if shown.was_found and @is_unconfirmed {
+    @mention_beside_doubt(shown)
+  } else {
+    @details = details_after(shown, @details)
+    if shown.standing == :in_doubt { @is_unconfirmed = true }
+  }
+}
+
+// A booking that was there before says nothing of the one that's in doubt, so it doesn't replace
+// it.
+fn Row.mention_beside_doubt(edit self, found: ShownStep) {
+  if found.standing == :in_doubt { return }  // It's the very booking that the row doubts.
+  booking = details_after(found, none) else return
+  @details = "{@details else no_details} (already in place: {booking})"
+}
+
+// What a traveler has after this step, given what they had before it.
+fn details_after(shown: ShownStep, earlier: Text?) -> Text? {
+  to = shown.arrangement.to
+  match shown.standing {
+    :planned => "{earlier else no_details} (planned: {to})"
+    :in_doubt => "{to}, or else {earlier else no_details}"
+    :may_be_undone => "{to} (may yet be undone)"
+    :in_place => to
+    :to_be_undone => "{to} (to be undone)"
+    :undone | :never_made => earlier
+  }
+}
+
+pub fn Row.text(self) -> Text {
+  claim if @is_unconfirmed { result.starts_with("UNCONFIRMED: ") }
+
+  details = @details else no_details
+  if @is_unconfirmed { "UNCONFIRMED: {details}" } else { details }
 }
 
 spec fn marks_doubt(everyone: Travelers, change: Change, at: Int) -> Bool {
@@ -130,72 +155,8 @@ spec fn keeps_marks(was: Travelers, now: Travelers) -> Bool {
   }
 }
 
-// Whether the change is at this step, and either its command or its undo may have run with no check
-// to confirm it, or it needs a phone call.
-spec fn is_in_doubt(change: Change, at: Int) -> Bool {
-  is_current = if change.is_unwinding {
-    change.passed.get(at) == :made
-      and every later in (at + 1)..change.passed.size { change.passed[later] != :made }
-  } else {
-    at == change.passed.size and at < change.plan.steps.size
-  }
-
-  is_current and (change.attempt is :started | :reported or change.problem is not none)
-}
-
 spec fn is_marked(everyone: Travelers, name: Text, kind: Text) -> Bool {
   everyone.get(name) is some(traveler)
-    and traveler.entries.get(kind) is some(entry)
-    and entry.is_unconfirmed
-}
-
-// Takes in the step at `at`, whose arrangement is of this entry's kind. It's shown like the one at
-// `origin`.
-fn Entry.apply(
-  edit self,
-  change: Change,
-  at: Int,
-  origin: Int,
-  arrangement: Arrangement,
-  canceled: CanceledBookings,
-) {
-  claim @is_unconfirmed == (old @is_unconfirmed or is_in_doubt(change, origin))
-
-  // A second step's `from` is what the first would have made, and that may never have happened.
-  if @details is none and @latest_change != change.plan.id {
-    if arrangement.from is some(from) and not canceled.hides_from(from) { @details = from }
-  }
-
-  @latest_change = change.plan.id
-  was_found = change.passed.get(at) == :found
-  if change.position() == origin and (change.attempt != :untouched or change.problem is not none) {
-    if was_found and @is_unconfirmed { return }  // The row has this doubt already.
-    @details = "{arrangement.to}, or else {@details else no_details}"
-    @is_unconfirmed = true
-  } else if was_found and @is_unconfirmed {
-    // It was there before, so it says nothing of the step that's in doubt.
-    found = details_after(change, origin, arrangement, none) else return
-    @details = "{@details else no_details} (already in place: {found})"
-  } else {
-    @details = details_after(change, origin, arrangement, @details)
-  }
-}
-
-pub fn Entry.text(self) -> Text {
-  claim if @is_unconfirmed { result.starts_with("UNCONFIRMED: ") }
-
-  details = @details else no_details
-  if @is_unconfirmed { "UNCONFIRMED: {details}" } else { details }
-}
-
-// What a traveler has, given a step that isn't in doubt and what they had before it.
-fn details_after(change: Change, at: Int, arrangement: Arrangement, earlier: Text?) -> Text? {
-  match change.passed.get(at) {
-    some(:made) if change.is_unwinding => "{arrangement.to} (to be undone)"
-    some(:made) if not change.is_committed() and not change.is_settled() =>
-      "{arrangement.to} (may yet be undone)"
-    some(:made | :found) => arrangement.to
-    none if not change.is_unwinding => "{earlier else no_details} (planned: {arrangement.to})"
-    some(:undone) | none => earlier
-  }
+    and traveler.rows.get(kind) is some(row)
+    and row.is_unconfirmed
 }
