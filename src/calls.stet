@@ -31,11 +31,10 @@ fn request_and_answer(change: Change) -> (Text, Text) {
     (result.1 == "not-in-place") == change.is_awaiting_cancellation()
   }
 
-  if change.is_committed() {
-    ("to have it put in place, since the change can't be undone", "in-place")
-  } else if change.step().irreversible {
-    ("whether it went through, which decides the whole change", "in-place (or not-in-place)")
-  } else {
-    ("to have it canceled if it went through", "not-in-place")
+  match change.call_purpose() {
+    :cancel => ("to have it canceled if it went through", "not-in-place")
+    :learn_outcome =>
+      ("whether it went through, which decides the whole change", "in-place (or not-in-place)")
+    :put_in_place => ("to have it put in place, since the change can't be undone", "in-place")
   }
 }

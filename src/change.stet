@@ -14,6 +14,9 @@ pub type Attempt = untouched | started | reported
 // What a check says of a step.
 pub type Finding = in_place | not_in_place | unknown
 
+// What a phone call about a step is for.
+pub type CallPurpose = cancel | learn_outcome | put_in_place
+
 pub type Move = move_on | run_command | turn_back | phone
 
 pub type Change {
@@ -212,8 +215,9 @@ pub fn Change.take_back(edit self, after: Int) {
   @taken_back_after = after
 }
 
-// Whether someone other than the owner has to turn it back, and not begin its next step.
-pub fn Change.needs_its_owner(self) -> Bool {
+// Whether its next step hasn't been begun, and nothing irreversible is behind it. This is where a
+// successor turns it back, and where its owner does if it has been called off.
+pub fn Change.can_stop_before_step(self) -> Bool {
   not (@is_unwinding or @is_committed() or @is_settled()) and @attempt == :untouched
 }
 
@@ -238,18 +242,24 @@ pub fn Change.note_problem(edit self, take problem: Text) {
   @problem = problem
 }
 
-fn Change.can_cancel_step(self) -> Bool { not (@is_committed() or @step().irreversible) }
+// A call about the current step is for one thing before the irreversible step, another at it, and a
+// third after it.
+pub fn Change.call_purpose(self) -> CallPurpose {
+  if @is_committed() { return :put_in_place }
+  if @step().irreversible { :learn_outcome } else { :cancel }
+}
 
 // Whether nobody would undo the current step unasked, once the change had got past it.
 fn Change.is_step_final(self) -> Bool {
-  not @can_cancel_step() or @passed.size + 1 == @plan.steps.size
+  @call_purpose() != :cancel or @passed.size + 1 == @plan.steps.size
 }
 
 // Whether this move would run the command or the undo of a step that's waiting for a phone call, or
 // count it as done while that call is canceling it.
 pub fn Change.would_cross_call(self, move: Move) -> Bool {
   @problem is not none
-    and (move == :run_command or (move == :move_on and not @is_unwinding and @can_cancel_step()))
+    and (move == :run_command
+      or (move == :move_on and not @is_unwinding and @call_purpose() == :cancel))
 }
 
 // Takes in a person's word on the current step. It never runs a command by itself.
@@ -275,7 +285,7 @@ pub fn Change.accept_word(edit self, is_in_place: Bool) {
   }
 
   @confirmed_step = none
-  if is_in_place and @can_cancel_step() { @note_confirmation() }
+  if is_in_place and @call_purpose() == :cancel { @note_confirmation() }
 
   if is_in_place and not @is_unwinding and not @is_step_final() {
     // It needs another call, unless its check now agrees.

@@ -41,7 +41,7 @@ test "a command that said it worked is neither repeated nor given up on" {
 }
 
 test "only its owner takes a change as far as the irreversible step" {
-  expect [0, 1, 2, 3, 4].filter(count => after_steps(count).needs_its_owner()) == [0, 1, 2]
+  expect [0, 1, 2, 3, 4].filter(count => after_steps(count).can_stop_before_step()) == [0, 1, 2]
 }
 
 test "unwinding skips a step that was in place already" {

@@ -65,13 +65,13 @@ pub fn work_on(desk: Desk, hold: Hold, edit change: Change, role: Role, may_retr
       is_sure_to_be_undone(change)
     }
 
-    if role == :successor and change.needs_its_owner() {
+    if role == :successor and change.can_stop_before_step() {
       turn_back(edit change, "its owner left it before the point of no return")
       desk.save(hold, change)
       continue
     }
 
-    if change.needs_its_owner() and hold.is_called_off() {
+    if change.can_stop_before_step() and hold.is_called_off() {
       heed_call_off(desk, hold, edit change)
       continue
     }
@@ -193,7 +193,7 @@ fn run_command(desk: Desk, hold: Hold, edit change: Change) -> Ending? {
   desk.save(hold, change)
 
   // This look comes last, since the check and the save may both have taken long.
-  if unbegun.needs_its_owner() and hold.is_called_off() {
+  if unbegun.can_stop_before_step() and hold.is_called_off() {
     change = unbegun
     heed_call_off(desk, hold, edit change)
     return none
