@@ -32,8 +32,9 @@ pub type Change {
   // bookings.
   pub readonly taken_back_after: Int? = none,
 
-  // The position of a step that a phone call has found in place, and that may yet be undone. It's
-  // none again once that step's undo is begun.
+  // The remembered phone call: the position of a step that one has found in place, and that may yet
+  // be undone. `accept_word` sets it, and `disputes` holds it against that step's check, until
+  // `drop_confirmation` clears it as the step's undo is begun.
   pub readonly confirmed_step: Int? = none,
 }
   claim @passed.size <= @plan.steps.size
@@ -57,7 +58,7 @@ pub type Change {
   // A step that a phone call found in place isn't called undone. That word stands until another
   // call, or until its undo is begun.
   claim if @confirmed_step is some(at) { @passed.get(at) != :undone }
-  claim every method except [accept_word, note_start] {
+  claim every method except [accept_word, drop_confirmation] {
     old @confirmed_step is none or @confirmed_step == old @confirmed_step
   }
 
@@ -131,13 +132,6 @@ pub fn Change.step(self) -> read Step {
   }
 
   @plan.steps[@position() else panic("a settled change has no current step")]
-}
-
-pub fn Change.is_step_confirmed(self) -> Bool { @confirmed_step is some(at) and @position() == at }
-
-// Whether the check calls a step gone that a phone call found in place. Its listing may only lag.
-pub fn Change.disputes(self, finding: Finding) -> Bool {
-  @is_unwinding and finding == :not_in_place and @is_step_confirmed()
 }
 
 // What to do about the current step, which has just been checked. `has_failed` says that this
@@ -221,20 +215,8 @@ pub fn Change.can_stop_before_step(self) -> Bool {
   not (@is_unwinding or @is_committed() or @is_settled()) and @attempt == :untouched
 }
 
-pub fn Change.note_start(edit self) {
-  claim @confirmed_step == old @confirmed_step or (@is_unwinding and (old self).is_step_confirmed())
-
-  (@attempt, @problem) = (:started, none)
-  if @is_unwinding and @is_step_confirmed() { @confirmed_step = none }
-}
-
+pub fn Change.note_start(edit self) { (@attempt, @problem) = (:started, none) }
 pub fn Change.note_success(edit self) { @attempt = :reported }
-
-pub fn Change.note_confirmation(edit self) {
-  proved require @confirmed_step is none
-
-  @confirmed_step = @position()
-}
 
 pub fn Change.note_problem(edit self, take problem: Text) {
   proved require not @is_settled()
@@ -284,8 +266,7 @@ pub fn Change.accept_word(edit self, is_in_place: Bool) {
         == (old @attempt != :untouched and is_in_place and not @is_unwinding)
   }
 
-  @confirmed_step = none
-  if is_in_place and @call_purpose() == :cancel { @note_confirmation() }
+  @confirmed_step = if is_in_place and @call_purpose() == :cancel { @position() } else { none }
 
   if is_in_place and not @is_unwinding and not @is_step_final() {
     // It needs another call, unless its check now agrees.
@@ -300,6 +281,20 @@ pub fn Change.accept_word(edit self, is_in_place: Bool) {
     if @attempt == :reported { @attempt = :started }
     @problem = none
   }
+}
+
+pub fn Change.is_step_confirmed(self) -> Bool { @confirmed_step is some(at) and @position() == at }
+
+// Whether the check calls a step gone that a phone call found in place. Its listing may only lag.
+pub fn Change.disputes(self, finding: Finding) -> Bool {
+  @is_unwinding and finding == :not_in_place and @is_step_confirmed()
+}
+
+// The confirmed step's undo is being begun, so from now on its check is believed again.
+pub fn Change.drop_confirmation(edit self) {
+  proved require @is_unwinding and @is_step_confirmed() and @attempt == :started
+
+  @confirmed_step = none
 }
 
 pub fn Change.status(self) -> Text {

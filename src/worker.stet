@@ -137,6 +137,11 @@ fn take_turn(
   }
 
   // What a phone call found only stops counting once the check has seen that step too.
+  claim before Change.drop_confirmation(now) {
+    last shell.check_step(_, checked) returned :exited(0) and is_same_step(checked, now)
+  }
+
+  // Nor is any undo noted as started until then.
   claim before Change.note_start(now) {
     not now.is_unwinding
       or (last shell.check_step(_, checked) returned :exited(0) and checked == now)
@@ -165,7 +170,8 @@ fn take_turn(
   if not may_retry and change.would_cross_call(move) { return none }
 
   match move {
-    :run_command => return run_command(desk, hold, edit change)
+    :run_command if change.is_unwinding => return attempt_undo(desk, hold, edit change)
+    :run_command => return attempt_step(desk, hold, edit change)
     :move_on => {
       Console.print("{change.plan.id}: {change.step().name}: {achievement(change)}")
       change.move_on()
@@ -185,9 +191,18 @@ spec fn is_same_step(a: Change, b: Change) -> Bool {
   a.plan == b.plan and a.position() == b.position()
 }
 
-fn run_command(desk: Desk, hold: Hold, edit change: Change) -> Ending? {
+// Runs the current step's command, unless the change is called off first. If that fails, it returns
+// how.
+fn attempt_step(desk: Desk, hold: Hold, edit change: Change) -> Ending? {
   claim if succeeds { is_saved(change) }
 
+  if not start_unless_called_off(desk, hold, edit change) { return none }
+  ending = shell.run_step(hold, change)
+  save_if_successful(desk, hold, edit change, ending)
+}
+
+// Saves the step as started. Returns false if the change has turned back instead.
+fn start_unless_called_off(desk: Desk, hold: Hold, edit change: Change) -> Bool {
   unbegun = copy change
   change.note_start()
   desk.save(hold, change)
@@ -196,31 +211,55 @@ fn run_command(desk: Desk, hold: Hold, edit change: Change) -> Ending? {
   if unbegun.can_stop_before_step() and hold.is_called_off() {
     change = unbegun
     heed_call_off(desk, hold, edit change)
-    return none
+    return false
   }
 
-  ending = if change.is_unwinding {
-    shell.undo_step(hold, change) catch e {
-      keep_confirmation(desk, hold, edit change, unbegun)
-      fail e
-    }
+  true
+}
+
+// Runs the current step's undo. If that fails, it returns how.
+fn attempt_undo(desk: Desk, hold: Hold, edit change: Change) -> Ending? {
+  proved require change.is_unwinding
+  claim if succeeds { is_saved(change) }
+
+  change.note_start()
+  ending = if change.is_step_confirmed() {
+    undo_confirmed_step(desk, hold, edit change)
   } else {
-    shell.run_step(hold, change)
+    desk.save(hold, change)
+    shell.undo_step(hold, change)
   }
 
-  if ending is :broke(_) { keep_confirmation(desk, hold, edit change, unbegun) }
-  if ending != :exited(0) { return ending }
+  save_if_successful(desk, hold, edit change, ending)
+}
 
+// The phone call is dropped in the save that has the undo as started, so an undo that's interrupted
+// counts as run. If the undo may never have started, the call is put back.
+fn undo_confirmed_step(desk: Desk, hold: Hold, edit change: Change) -> Ending {
+  proved require change.is_unwinding and change.is_step_confirmed() and change.attempt == :started
+
+  still_confirmed = copy change
+  change.drop_confirmation()
+  desk.save(hold, change)
+  ending = shell.undo_step(hold, change) catch e {
+    desk.save(hold, still_confirmed)
+    fail e
+  }
+
+  if ending is :broke(_) {
+    change = still_confirmed
+    desk.save(hold, change)
+  }
+
+  ending
+}
+
+// Returns the ending if it's a failure, which isn't saved, since the next check decides.
+fn save_if_successful(desk: Desk, hold: Hold, edit change: Change, take ending: Ending) -> Ending? {
+  if ending != :exited(0) { return ending }
   change.note_success()
   desk.save(hold, change)
   none
-}
-
-// The undo may never have started, so what a phone call found before it still stands.
-fn keep_confirmation(desk: Desk, hold: Hold, edit change: Change, unbegun: Change) {
-  if change.confirmed_step is not none or not unbegun.is_step_confirmed() { return }
-  change.note_confirmation()
-  desk.save(hold, change)
 }
 
 fn heed_call_off(desk: Desk, hold: Hold, edit change: Change) {
