@@ -1,18 +1,7 @@
-import ./samples { sample_plan }
-
-// A change that has made its first steps.
-fn after_steps(count: Int) -> Change {
-  var change = Change.new(1, sample_plan())
-  for _ in 0..count {
-    change.note_start()
-    change.move_on()
-  }
-
-  change
-}
+import ./samples { after_steps, sample_plan }
 
 fn move_after_starting(at: Int, finding: Finding, has_failed: Bool) -> Move {
-  var change = after_steps(at)
+  var change = after_steps(sample_plan(), at)
   change.note_start()
   change.next_move(finding, has_failed)
 }
@@ -29,23 +18,24 @@ test move_after_starting {
 }
 
 test "a broken check stops a step from being begun" {
-  expect after_steps(2).next_move(:unknown, false) == :turn_back
-  expect after_steps(3).next_move(:unknown, false) == :phone
+  expect after_steps(sample_plan(), 2).next_move(:unknown, false) == :turn_back
+  expect after_steps(sample_plan(), 3).next_move(:unknown, false) == :phone
 }
 
 test "a command that said it worked is neither repeated nor given up on" {
-  var change = after_steps(each(0..4))
+  var change = after_steps(sample_plan(), each(0..4))
   change.note_start()
   change.note_success()
   expect change.next_move(:not_in_place, false) == :phone
 }
 
 test "only its owner takes a change as far as the irreversible step" {
-  expect [0, 1, 2, 3, 4].filter(count => after_steps(count).can_stop_before_step()) == [0, 1, 2]
+  expect [0, 1, 2, 3, 4].filter(count => after_steps(sample_plan(), count).can_stop_before_step())
+    == [0, 1, 2]
 }
 
 test "unwinding skips a step that was in place already" {
-  var change = after_steps(1)
+  var change = after_steps(sample_plan(), 1)
   change.move_on()
   change.turn_back("a test")
   expect change.step().name == "coach"
@@ -74,8 +64,8 @@ test "a record is still read if a musician in it has nothing visible" {
 }
 
 test "a record that breaks the rules isn't read" {
-  saved = json.encode(after_steps(3))
-  expect json.decode_saved<Change>(saved) == after_steps(3)
+  saved = json.encode(after_steps(sample_plan(), 3))
+  expect json.decode_saved<Change>(saved) == after_steps(sample_plan(), 3)
   expect json.decode_saved<Change>(saved.replace(`ing":false`, `ing":true`)) fails _
   expect json.decode_saved<Change>(saved.replace(`"made"`, `"made","made"`)) fails _
 }

@@ -1,18 +1,8 @@
 import ./change { Fate }
 import ./plan { Arrangement, Label, Plan, Step }
-import ./samples { sample_plan, sample_step }
+import ./samples { after_fates, after_steps, sample_plan, sample_step }
 import ./travelers { no_details }
 import ./undoable
-
-fn after_steps(plan: Plan, count: Int) -> Change {
-  var change = Change.new(1, plan)
-  for _ in 0..count {
-    change.note_start()
-    change.move_on()
-  }
-
-  change
-}
 
 test "an empty desk" {
   expect render([]) == "Travelers\n  none\n\nUnsettled changes\n  none\n\nPhone calls\n  none\n"
@@ -192,10 +182,7 @@ test "a step with no arrangement has no row" {
 fn hotel_move(number: Int, to: Label, from: Label? = none, fate: Fate = :made) -> Change {
   var step = sample_step("c{number}", "hotel")
   step.arrangement = Arrangement { kind: "hotel", from, to }
-  var change = Change.new(number, Plan { id: "c{number}", musicians: ["Ana"], steps: [step] })
-  if fate == :made { change.note_start() }
-  change.move_on()
-  change
+  after_fates(number, Plan { id: "c{number}", musicians: ["Ana"], steps: [step] }, [fate])
 }
 
 // It has failed or, given the last change before that, been taken back.
@@ -312,9 +299,7 @@ test "a later change doesn't bring back a shared booking, but its own is still s
   )
   var plan = copy shared_coach("Bo").plan
   plan.steps[1].arrangement = Arrangement { kind: "coach", from: "10:00", to }
-  var later = Change.new(2, Plan { id: "gala", musicians: ["Bo"], steps: [plan.steps[1]] })
-  if fate == :made { later.note_start() }
-  later.move_on()
+  var later = after_fates(2, Plan { id: "gala", musicians: ["Bo"], steps: [plan.steps[1]] }, [fate])
   if after == 1 and each(false, true) { later = undone(later) }
   expect coach_rows([later], [undone(shared_coach("Bo"), after)]) == [shown]
 }

@@ -1,4 +1,5 @@
-// Plans for the tests of every module.
+// Plans and changes for the tests of every module.
+import ./change { Change, Fate }
 import ./plan { Arrangement, Id, Label, Plan, Step }
 
 // Each command is a verb and a booking, as in "undo tour/coach".
@@ -30,4 +31,20 @@ pub fn sample_plan(id: Id = "tour", take musicians: List<Label> = ["Ana"]) -> Pl
 // Just the two steps that can be undone.
 pub fn reversible_plan(id: Id = "tour", take musicians: List<Label> = ["Ana"]) -> Plan {
   Plan { id, musicians, steps: [sample_step(id, "coach"), sample_step(id, "hotel")] }
+}
+
+// A change that has got past one step for each of these, by making it or finding it.
+pub fn after_fates(number: Int, plan: Plan, fates: [Fate]) -> Change {
+  var change = Change.new(number, plan)
+  for fate in fates {
+    if fate == :made { change.note_start() }
+    change.move_on()
+  }
+
+  change
+}
+
+// A change that has made its first steps.
+pub fn after_steps(plan: Plan, count: Int) -> Change {
+  after_fates(1, plan, List.filled(count, Fate.made))
 }

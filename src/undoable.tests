@@ -1,22 +1,12 @@
 import ./change { Fate }
 import ./plan { Arrangement, Label, Plan }
-import ./samples { reversible_plan, sample_plan, sample_step }
-
-fn after_steps(number: Int, plan: Plan, fates: [Fate]) -> Change {
-  var change = Change.new(number, plan)
-  for fate in fates {
-    if fate == :made { change.note_start() }
-    change.move_on()
-  }
-
-  change
-}
+import ./samples { after_fates, reversible_plan, sample_plan, sample_step }
 
 // It found the coach in place, and made a hotel for Ana alone.
 fn strike() -> Change {
   var plan = reversible_plan("strike", ["Ana", "Bo"])
   plan.steps[1].musicians = ["Ana"]
-  after_steps(2, plan, [:found, :made])
+  after_fates(2, plan, [:found, :made])
 }
 
 // A change of both musicians, whose one step is for this one.
@@ -28,7 +18,7 @@ fn one_step(id: Id, musician: Label, kind: Label?) -> Plan {
 }
 
 fn rests_on_strike(musician: Label, kind: Label?, fate: Fate) -> Bool {
-  rests_on(after_steps(3, one_step("gala", musician, kind), [fate]), strike())
+  rests_on(after_fates(3, one_step("gala", musician, kind), [fate]), strike())
 }
 
 test rests_on_strike {
@@ -42,24 +32,24 @@ test rests_on_strike {
 }
 
 test "every kind rests on a step with no arrangement" {
-  taxi = after_steps(1, one_step("taxi", "Ana", none), [:made])
+  taxi = after_fates(1, one_step("taxi", "Ana", none), [:made])
   expect rests_on(strike(), taxi)
 }
 
 test "a change that's earlier, unsettled or undone doesn't rest on another" {
   plan = one_step("gala", "Ana", "hotel")
-  var undone = after_steps(3, plan, [:found])
+  var undone = after_fates(3, plan, [:found])
   undone.turn_back("a test")
-  other = each(after_steps(1, plan, [:made]), after_steps(3, plan, []), undone)
+  other = each(after_fates(1, plan, [:made]), after_fates(3, plan, []), undone)
   expect find([other, strike()], "strike") == strike()
 }
 
 test "the changes that rest on it are named, latest first" {
   changes: List<Change> = [
     strike(),
-    after_steps(3, one_step("b", "Ana", "hotel"), [:made]),
-    after_steps(4, one_step("c", "Bo", "hotel"), [:made]),
-    after_steps(5, one_step("a", "Ana", "hotel"), [:found]),
+    after_fates(3, one_step("b", "Ana", "hotel"), [:made]),
+    after_fates(4, one_step("c", "Bo", "hotel"), [:made]),
+    after_fates(5, one_step("a", "Ana", "hotel"), [:found]),
   ]
   expect find(changes, "strike") fails Refusal {
     message: "strike can't be taken back while other changes rest on it: a, b",
@@ -69,9 +59,9 @@ test "the changes that rest on it are named, latest first" {
 }
 
 test "an irreversible step is named once the change is past it" {
-  expect find([after_steps(1, sample_plan(), [:made, :made])], "tour").passed.size == 2
+  expect find([after_fates(1, sample_plan(), [:made, :made])], "tour").passed.size == 2
   expect find(
-    [after_steps(1, sample_plan(), [:made, :made, each(Fate.made, Fate.found)])],
+    [after_fates(1, sample_plan(), [:made, :made, each(Fate.made, Fate.found)])],
     "tour",
   ) fails Refusal { message: "tour can't be taken back: it's past freight, which is irreversible" }
 }
