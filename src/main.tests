@@ -164,10 +164,7 @@ test "a living owner is left alone, and is waited for" {
 test "a living owner doesn't hide a dead one, and a change waits for both" {
   with_desk(() => {
     owner = start_tour_until("run tour/hotel", :acts_and_hangs)
-    Suppliers.troubles["run solo/coach"] = :acts_and_hangs
-    doomed = start_command("--desk desk run solo")
-    wait(10s)
-    doomed.signal(:kill)
+    abandon_at_coach("solo")
 
     write_file("duet", json.encode(sample_plan("duet", ["Ana", "Di"])))
     expect rebook("run duet --wait 5s").exit_code == 4
@@ -770,10 +767,7 @@ test "the report first settles an abandoned change, unless it's told only to loo
 
 test "the report doesn't retry a change that gets stuck while it's settling another" {
   with_desk(() => {
-    Suppliers.troubles["run solo/coach"] = :acts_and_hangs
-    doomed = start_command("--desk desk run solo")
-    wait(10s)
-    doomed.signal(:kill)
+    abandon_at_coach("solo")
 
     // The meal times out while the coach is being undone, and a second try would work.
     owner = start_tour_until("run tour/meal", :hangs)
