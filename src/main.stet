@@ -4,6 +4,7 @@ import io
 import ./change { Change }
 import ./complaint { Refusal }
 import ./desk { Damaged, Desk }
+import ./outcome { Outcome, print_status }
 import ./plan { Id, Plan }
 import ./recovery { IfStuck, Settlement }
 import ./report
@@ -47,15 +48,6 @@ data Report {
 
 Options is cli.Cli { desk as "--desk FOLDER", command as "COMMAND" }
 
-table Outcome | code: u8 {
-  ok          | 0
-  undone      | 1
-  refused     | 2
-  needs_call  | 3
-  reserved    | 4
-  broken      | 5
-}
-
 fn read_plan(file: cli.File) -> Plan {
   source = io.read(file.path()) catch e { fail Refusal { message: e.unquoted() } }
   plan.parse(source) catch e { fail Refusal { message: "{file.text()}: {e}" } }
@@ -77,12 +69,14 @@ fn run_change(desk: Desk, wanted: Plan, wait: Duration) -> Outcome {
       :admitted(hold, admitted) => {
         var mine = copy admitted
         worker.work_on(desk, hold, edit mine, :owner)
-        return conclude(mine)
+        print_status(mine)
+        return Outcome.of_run(mine)
       }
       :known(earlier) if earlier.plan == wanted => {
         settlement = recovery.wait_for(desk, [earlier], time_left)
-        outcome = conclude(settlement.changes[0])
-        return if settlement.had_trouble { :broken } else { outcome }
+        now = settlement.changes[0]
+        print_status(now)
+        return if settlement.had_trouble { :broken } else { Outcome.of_run(now) }
       }
       :known(_) => fail Refusal { message: "the id {wanted.id} belongs to another change" }
       :blocked(blockers) => {
@@ -99,7 +93,7 @@ fn run_change(desk: Desk, wanted: Plan, wait: Duration) -> Outcome {
 fn undo_change(desk: Desk, id: Id, wait: Duration) -> Outcome {
   // It only succeeds if nothing that the change made is left.
   claim if succeeds {
-    (result == :ok) == any conclude_undo(shown) returned _ { shown.is_undone() }
+    (result == :ok) == any Outcome.of_undo(shown) returned _ { shown.is_undone() }
   }
 
   claim if succeeds and result != :ok { (result == :broken) == recovery.try_to_settle failed _ }
@@ -120,14 +114,19 @@ fn undo_change(desk: Desk, id: Id, wait: Duration) -> Outcome {
         worker.announce_setback(turned)
         var mine = copy turned
         worker.work_on(desk, hold, edit mine, :successor)
-        return conclude_undo(mine)
+        print_status(mine)
+        return Outcome.of_undo(mine)
       }
-      :undone(change) => return conclude_undo(change)
+      :undone(change) => {
+        print_status(change)
+        return Outcome.of_undo(change)
+      }
       :called_off(change) => {
         Console.print("{id}: calling it off")
         settlement = recovery.wait_for(desk, [change], time_left)
         now = settlement.changes[0]
-        outcome = conclude_undo(now)
+        print_status(now)
+        outcome = Outcome.of_undo(now)
         if now.is_undone() { return outcome }
         if now.is_finished() and not settlement.had_trouble { continue }
 
@@ -139,7 +138,9 @@ fn undo_change(desk: Desk, id: Id, wait: Duration) -> Outcome {
         outcome = make_way(desk, wanted, blockers, time_left)
         if outcome == :ok { continue }
         now = desk.find_undoable(desk.changes(), named)
-        return if now.is_undone() { conclude_undo(now) } else { give_up(id, outcome) }
+        if not now.is_undone() { return give_up(id, outcome) }
+        print_status(now)
+        return Outcome.of_undo(now)
       }
       :held => if not desk.wait_for_release(id, max(time_left, recovery.shortest_wait)) {
         return leave_to_holder(id)
@@ -174,16 +175,15 @@ fn make_way(desk: Desk, wanted: Plan, blockers: [Change], wait: Duration) -> Out
     Console.print("{wanted.id}: waiting for {blocker.plan.id}, which has reserved {names}")
   }
 
-  conclude_all(recovery.wait_for(desk, blockers, wait))
+  settlement = recovery.wait_for(desk, blockers, wait)
+  for each in settlement.changes { print_status(each) }
+  Outcome.of_settling(settlement)
 }
 
 fn settle_changes(desk: Desk, changes: [Change], if_stuck: IfStuck) -> Outcome {
-  conclude_all(recovery.settle(desk, changes, if_stuck))
-}
-
-fn conclude_all(settlement: Settlement) -> Outcome {
-  for each in settlement.changes { Console.print("{each.plan.id}: {each.status()}") }
-  if settlement.had_trouble { :broken } else { overall_outcome(settlement.changes) }
+  settlement = recovery.settle(desk, changes, if_stuck)
+  for each in settlement.changes { print_status(each) }
+  Outcome.of_settling(settlement)
 }
 
 // The caller names the step, so that a late or repeated answer isn't taken for another step's.
@@ -212,7 +212,8 @@ fn confirm_step(desk: Desk, seen: Change, step: Str, answer: Answer) -> Outcome 
   mine.accept_word(is_in_place: answer == :in_place)
   desk.save(hold, mine)
   worker.work_on(desk, hold, edit mine, :successor)
-  if conclude(mine) == :needs_call { :needs_call } else { :ok }
+  print_status(mine)
+  if Outcome.of_run(mine) == :needs_call { :needs_call } else { :ok }
 }
 
 fn print_report(desk: Desk, as_is: Bool) -> Outcome {
@@ -249,34 +250,7 @@ fn print_report(desk: Desk, as_is: Bool) -> Outcome {
   // In this order, a change that's being forgotten just now isn't missed by both.
   changes = desk.changes()
   report.print(changes, desk.forgotten())
-  if had_trouble { :broken } else { overall_outcome(changes) }
-}
-
-fn overall_outcome(changes: [Change]) -> Outcome {
-  claim (result == :ok) == every each in changes { each.is_settled() }
-
-  if changes.any(each => each.problem is not none) { return :needs_call }
-  if changes.all(each => each.is_settled()) { :ok } else { :reserved }
-}
-
-fn conclude(mine: Change) -> Outcome {
-  // A caller is only told of success if every step is in place, and of an undo if none is left.
-  claim (result == :ok) == (not mine.is_unwinding and mine.passed.size == mine.plan.steps.size)
-  claim (result == :undone) == (mine.is_unwinding and not mine.passed.has(:made))
-  claim (result == :needs_call) == (mine.problem is not none)
-
-  Console.print("{mine.plan.id}: {mine.status()}")
-  if mine.problem is not none { return :needs_call }
-  if not mine.is_settled() { return :reserved }
-  if mine.is_unwinding { :undone } else { :ok }
-}
-
-// To `undo`, it's a success that the change is undone.
-fn conclude_undo(mine: Change) -> Outcome {
-  claim (result == :ok) == mine.is_settled() and result != :broken
-
-  outcome = conclude(mine)
-  if outcome == :undone { :ok } else { outcome }
+  Outcome.of_settling(Settlement { changes, had_trouble })
 }
 
 // Whether the step that `now` is at was waiting for a phone call when its change was taken over,
