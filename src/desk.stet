@@ -32,18 +32,21 @@ pub type Hold {
   command_lock: Path,
 }
 
+// What keeps a change from being started, or taken back, just now.
+pub type Obstacle =
+  | claims(List<Change>)  // These have claimed some of its musicians.
+  | held_lock             // No unsettled change has its id, but somebody still has that id's lock.
+
 pub type Admission =
   | admitted(Hold, Change)
-  | known(Change)          // Its id is in use.
-  | blocked(List<Change>)  // These have claimed some of its musicians.
-  | held                   // Its id is free, but somebody still has that id's lock.
+  | known(Change)  // Its id is in use.
+  | blocked(Obstacle)
 
 pub type Reversal =
   | begun(Hold, Change)  // It has its musicians again, and has turned back.
   | called_off(Change)   // It's unsettled, and the request is on record.
   | undone(Change)
-  | blocked(Plan, List<Change>)  // These have claimed some of its musicians.
-  | held                         // It's finished, but somebody still has its lock.
+  | blocked(Plan, Obstacle)
 
 // The folder has to exist, or a typing mistake would make a second desk, with nobody's claims in
 // it.
@@ -80,12 +83,15 @@ pub fn Desk.admit(self, plan: Plan) -> Admission {
   changes = @read_all()
   if changes.first_where(other => other.plan.id == plan.id) is some(known) { return :known(known) }
   blockers = claims_on(changes, plan.musicians)
-  if not blockers.is_empty() { return :blocked(blockers) }
+  if not blockers.is_empty() { return :blocked(:claims(blockers)) }
 
   // The hold comes first, so that a record never seems abandoned while its owner lives. It may
   // still be had by a run that died just here, or by whoever worked on a forgotten change with this
   // id.
-  hold = @hold(plan.id, wait: 0s) catch io.Error { reason: :busy, .. } { return :held }
+  hold = @hold(plan.id, wait: 0s) catch io.Error { reason: :busy, .. } {
+    return :blocked(:held_lock)
+  }
+
   change = Change.new(next_number(changes, @forgotten()), plan)
   hold.write(change, lock)
   :admitted(hold, change)
@@ -157,10 +163,10 @@ pub fn Desk.take_back(self, named: Change) -> Reversal {
   }
 
   blockers = claims_on(changes, seen.plan.musicians)
-  if not blockers.is_empty() { return :blocked(seen.plan, blockers) }
+  if not blockers.is_empty() { return :blocked(seen.plan, :claims(blockers)) }
 
-  (hold, found) = @take_over(seen) else return :held
-  if found != seen { return :held }
+  (hold, found) = @take_over(seen) else return :blocked(seen.plan, :held_lock)
+  if found != seen { return :blocked(seen.plan, :held_lock) }
   var change = copy found
   change.take_back(after: changes[changes.size - 1].number)
   hold.write(change, lock)

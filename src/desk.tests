@@ -16,7 +16,8 @@ test "a desk isn't made by naming it" {
 test "a claim outlives its owner, and ends when the change is settled" {
   desk = new_desk()
   expect desk.admit(sample_plan("z", ["Ana", "Ben"])) is :admitted(_, _)
-  expect desk.admit(sample_plan("b", ["Cy", "BEN"])) is :blocked([first]) and first.number == 1
+  expect desk.admit(sample_plan("b", ["Cy", "BEN"])) is :blocked(:claims([first]))
+    and first.number == 1
   expect desk.admit(sample_plan("c", ["Cy"])) is :admitted(_, _)
 
   (hold, found) = desk.take_over(desk.read("z")) else panic("its owner is gone")
@@ -64,7 +65,8 @@ test "a finished change isn't taken back until its owner has let go" {
     var change = copy admitted
     while not change.is_settled() { change.move_on() }
     desk.save(hold, change)
-    expect desk.take_back(desk.read("tour")) is :held and not desk.wait_for_release("tour", 1s)
+    expect desk.take_back(desk.read("tour")) is :blocked(_, :held_lock)
+      and not desk.wait_for_release("tour", 1s)
   }
 
   expect desk.wait_for_release("tour", 1s) and desk.take_back(desk.read("tour")) is :begun(_, _)

@@ -3,6 +3,7 @@ import cli
 import io
 import ./change { Change }
 import ./complaint { Refusal }
+import ./deadline { Deadline }
 import ./desk { Damaged, Desk }
 import ./outcome { Outcome, print_status }
 import ./plan { Id, Plan }
@@ -10,6 +11,7 @@ import ./recovery { IfStuck, Settlement }
 import ./report
 import ./shell
 import ./undoable
+import ./waiting
 import ./worker
 
 // Every command that a change supplies goes through the function that has the rules for them.
@@ -60,11 +62,11 @@ fn find_change(desk: Desk, id: Id) -> Change {
 fn run_change(desk: Desk, wanted: Plan, wait: Duration) -> Outcome {
   claim if succeeds { (result == :broken) == recovery.try_to_settle failed _ }
 
-  began = Clock.monotonic()
+  deadline = Deadline.after(wait)
   loop {
     invariant recovery.try_to_settle never failed _
 
-    time_left = wait - (Clock.monotonic() - began)
+    time_left = deadline.time_left()
     match desk.admit(wanted) {
       :admitted(hold, admitted) => {
         var mine = copy admitted
@@ -79,12 +81,9 @@ fn run_change(desk: Desk, wanted: Plan, wait: Duration) -> Outcome {
         return if settlement.had_trouble { :broken } else { Outcome.of_run(now) }
       }
       :known(_) => fail Refusal { message: "the id {wanted.id} belongs to another change" }
-      :blocked(blockers) => {
-        outcome = make_way(desk, wanted, blockers, time_left)
-        if outcome != :ok { return give_up(wanted.id, outcome) }
-      }
-      :held => if not desk.wait_for_release(wanted.id, max(time_left, recovery.shortest_wait)) {
-        return leave_to_holder(wanted.id)
+      :blocked(obstacle) => {
+        holdup = waiting.wait_out(desk, wanted, obstacle, time_left) else continue
+        return waiting.give_up(wanted.id, holdup)
       }
     }
   }
@@ -98,7 +97,7 @@ fn undo_change(desk: Desk, id: Id, wait: Duration) -> Outcome {
 
   claim if succeeds and result != :ok { (result == :broken) == recovery.try_to_settle failed _ }
 
-  began = Clock.monotonic()
+  deadline = Deadline.after(wait)
 
   // An id is only called unknown if no record is damaged.
   named = desk.read(id) catch io.Error { reason: :missing, .. } {
@@ -108,7 +107,7 @@ fn undo_change(desk: Desk, id: Id, wait: Duration) -> Outcome {
   loop {
     invariant recovery.try_to_settle never failed _
 
-    time_left = wait - (Clock.monotonic() - began)
+    time_left = deadline.time_left()
     match desk.take_back(named) {
       :begun(hold, turned) => {
         worker.announce_setback(turned)
@@ -134,16 +133,13 @@ fn undo_change(desk: Desk, id: Id, wait: Duration) -> Outcome {
         _ = desk.find_undoable(desk.changes(), named)
         return if settlement.had_trouble { :broken } else { outcome }
       }
-      :blocked(wanted, blockers) => {
-        outcome = make_way(desk, wanted, blockers, time_left)
-        if outcome == :ok { continue }
+      :blocked(wanted, obstacle) => {
+        holdup = waiting.wait_out(desk, wanted, obstacle, time_left) else continue
+        if holdup == :lock_still_held { return waiting.give_up(id, holdup) }
         now = desk.find_undoable(desk.changes(), named)
-        if not now.is_undone() { return give_up(id, outcome) }
+        if not now.is_undone() { return waiting.give_up(id, holdup) }
         print_status(now)
         return Outcome.of_undo(now)
-      }
-      :held => if not desk.wait_for_release(id, max(time_left, recovery.shortest_wait)) {
-        return leave_to_holder(id)
       }
     }
   }
@@ -153,31 +149,6 @@ fn forget_change(desk: Desk, id: Id) -> Outcome {
   desk.forget(id)
   Console.print("{id}: forgotten")
   :ok
-}
-
-// `outcome` is that of the changes in its way.
-fn give_up(id: Id, outcome: Outcome) -> Outcome {
-  Console.print("{id}: not started, since its musicians are still reserved")
-  if outcome == :broken { :broken } else { :reserved }
-}
-
-fn leave_to_holder(id: Id) -> Outcome {
-  Console.print("{id}: somebody is working on it, so nothing was recorded")
-  :reserved
-}
-
-// Returns :ok if all of the changes in its way are now settled.
-fn make_way(desk: Desk, wanted: Plan, blockers: [Change], wait: Duration) -> Outcome {
-  claim if succeeds { (result == :broken) == recovery.try_to_settle failed _ }
-
-  for blocker in blockers {
-    names = blocker.reserves(wanted.musicians).join(", ")
-    Console.print("{wanted.id}: waiting for {blocker.plan.id}, which has reserved {names}")
-  }
-
-  settlement = recovery.wait_for(desk, blockers, wait)
-  for each in settlement.changes { print_status(each) }
-  Outcome.of_settling(settlement)
 }
 
 fn settle_changes(desk: Desk, changes: [Change], if_stuck: IfStuck) -> Outcome {
@@ -202,7 +173,7 @@ fn confirm_step(desk: Desk, seen: Change, step: Str, answer: Answer) -> Outcome 
   }
 
   id = seen.plan.id
-  (hold, found) = desk.take_over(seen) else return leave_to_holder(id)
+  (hold, found) = desk.take_over(seen) else return waiting.give_up(id, :lock_still_held)
   if found.problem is none or plan.name_key(found.step().name) != plan.name_key(step) {
     fail Refusal { message: "{id} isn't waiting for a call about {step}: {found.status()}" }
   }

@@ -3,6 +3,7 @@ import io
 import tasks
 import ./change { Change }
 import ./complaint
+import ./deadline { Deadline }
 import ./desk { Damaged, Desk }
 import ./shell
 import ./worker
@@ -80,12 +81,12 @@ pub fn wait_for(desk: Desk, changes: [Change], wait: Duration) -> Settlement {
   claim before shell.run_step(_, now) { needed_no_call(now) }
   claim before shell.undo_step(_, now) { needed_no_call(now) }
 
-  began = Clock.monotonic()
+  deadline = Deadline.after(wait)
   var latest = settle(desk, changes, :check, wait)
   loop {
     invariant latest.had_trouble == try_to_settle failed _
 
-    time_left = wait - (Clock.monotonic() - began)
+    time_left = deadline.time_left()
     if time_left <= 0s or not latest.is_worth_waiting() { return latest }
     latest = settle(desk, latest.changes, :check, time_left)
   }
