@@ -155,7 +155,8 @@ pub fn Desk.take_back(self, named: Change) -> Reversal {
 
   lock = @lock(shared: false)
   changes = @read_all()
-  seen = @find_undoable(changes, named)
+  seen = @find_again(changes, named)
+  undoable.check(seen, changes)
   if seen.is_undone() { return :undone(seen) }
   if not seen.is_settled() {
     io.save(@call_off(seen.plan.id), "")
@@ -173,19 +174,13 @@ pub fn Desk.take_back(self, named: Change) -> Reversal {
   :begun(hold, change)
 }
 
-// `named` as it now stands, unless `undo` has to refuse it. `changes` have just been read.
-pub fn Desk.find_undoable(self, changes: [Change], named: Change) -> Change {
-  claim if succeeds and not result.is_undone() {
-    result.plan.id == named.plan.id
-      and not result.is_committed()
-      and every other in changes { not undoable.counts_on(other, result) }
-  }
+// Like `reread`, but it looks among `changes`, which have just been read. So it too may return a
+// forgotten change.
+pub fn Desk.find_again(self, changes: [Change], seen: Change) -> Change {
+  claim if succeeds and not result.is_undone() { result.plan.id == seen.plan.id }
 
-  if changes.any(each => each.is_same_as(named)) {
-    undoable.find(changes, named.plan.id)
-  } else {
-    @read_forgotten(forgotten_name(named))
-  }
+  if changes.first_where(each => each.is_same_as(seen)) is some(now) { return now }
+  @read_forgotten(forgotten_name(seen))
 }
 
 // Frees an undone change's id. That needs no hold, since such a record is never written again.

@@ -11,7 +11,7 @@ import ./recovery { IfStuck, Settlement }
 import ./report
 import ./shell
 import ./undoable
-import ./waiting
+import ./waiting { Holdup }
 import ./worker
 
 // Every command that a change supplies goes through the function that has the rules for them.
@@ -120,29 +120,45 @@ fn undo_change(desk: Desk, id: Id, wait: Duration) -> Outcome {
         print_status(change)
         return Outcome.of_undo(change)
       }
-      :called_off(change) => {
-        Console.print("{id}: calling it off")
-        settlement = recovery.wait_for(desk, [change], time_left)
-        now = settlement.changes[0]
-        print_status(now)
-        outcome = Outcome.of_undo(now)
-        if now.is_undone() { return outcome }
-        if now.is_finished() and not settlement.had_trouble { continue }
-
-        // A refusal may have arisen in the meantime, and counts for more.
-        _ = desk.find_undoable(desk.changes(), named)
-        return if settlement.had_trouble { :broken } else { outcome }
-      }
+      :called_off(change) => return await_call_off(desk, change, time_left) else continue
       :blocked(wanted, obstacle) => {
         holdup = waiting.wait_out(desk, wanted, obstacle, time_left) else continue
-        if holdup == :lock_still_held { return waiting.give_up(id, holdup) }
-        now = desk.find_undoable(desk.changes(), named)
-        if not now.is_undone() { return waiting.give_up(id, holdup) }
-        print_status(now)
-        return Outcome.of_undo(now)
+        return give_up_undo(desk, named, holdup)
       }
     }
   }
+}
+
+// Settles or waits for a change that has been called off. Returns none if it has finished after
+// all, and so has yet to be taken back.
+fn await_call_off(desk: Desk, change: Change, wait: Duration) -> Outcome? {
+  Console.print("{change.plan.id}: calling it off")
+  settlement = recovery.wait_for(desk, [change], wait)
+  now = settlement.changes[0]
+  print_status(now)
+  if now.is_undone() { return Outcome.of_undo(now) }
+  if now.is_finished() and not settlement.had_trouble { return none }
+
+  // A refusal may have arisen in the meantime, and counts for more.
+  changes = desk.changes()
+  undoable.check(desk.find_again(changes, change), changes)
+  if settlement.had_trouble { :broken } else { Outcome.of_undo(now) }
+}
+
+// During a wait for its musicians, a change may have come to rest on it. Or somebody else may have
+// taken it back, and even forgotten it.
+fn give_up_undo(desk: Desk, named: Change, holdup: Holdup) -> Outcome {
+  if holdup != :lock_still_held {
+    changes = desk.changes()
+    now = desk.find_again(changes, named)
+    undoable.check(now, changes)
+    if now.is_undone() {
+      print_status(now)
+      return Outcome.of_undo(now)
+    }
+  }
+
+  waiting.give_up(named.plan.id, holdup)
 }
 
 fn forget_change(desk: Desk, id: Id) -> Outcome {

@@ -19,7 +19,17 @@ pub fn find(changes: [Change], id: Id) -> Change {
   }
 
   change = changes.first_where(each => each.plan.id == id) else fail complaint.no_such_change(id)
+  check(change, changes)
+  change
+}
 
+// Fails if `undo` has to refuse this change. `changes` are all of them, oldest first.
+pub fn check(change: Change, changes: [Change]) {
+  claim if succeeds {
+    not change.is_committed() and every other in changes { not counts_on(other, change) }
+  }
+
+  id = change.plan.id
   if change.plan.steps[..change.passed.size].first_where(step => step.irreversible) is some(step) {
     fail Refusal {
       message: "{id} can't be taken back: it's past {step.name}, which is irreversible",
@@ -31,8 +41,6 @@ pub fn find(changes: [Change], id: Id) -> Change {
     names = resting.reversed().map(other => other.plan.id).join(", ")
     fail Refusal { message: "{id} can't be taken back while other changes rest on it: {names}" }
   }
-
-  change
 }
 
 // Whether taking `change` back could cancel something of a traveler's that `later` counts on.
