@@ -9,9 +9,11 @@ import net
 import tasks
 import ./change { Change, Finding }
 import ./desk { Hold }
+import ./plan { Seconds }
 
-// How a command ended. One that `broke` couldn't be started, or may only have run for an instant.
-pub type Ending = exited(Int) | killed(Int) | timed_out | wanted_terminal | broke(Text)
+// How a command ended. One that's `not_started` couldn't be started, or may only have run for an
+// instant.
+pub type Ending = exited(Int) | killed(Int) | timed_out | wanted_terminal | not_started(Text)
 
 // A command may still be running, so it's too soon to check its step.
 pub data Unstoppable { id: Text }
@@ -33,7 +35,7 @@ pub fn Ending.describe(self) -> Text {
     :killed(signal) => "was killed by signal {signal}"
     :timed_out => "timed out"
     :wanted_terminal => "tried to use the terminal"
-    :broke(reason) => "couldn't be started ({reason})"
+    :not_started(reason) => "couldn't be started ({reason})"
   }
 }
 
@@ -62,7 +64,10 @@ spec fn runs_only(wanted: Text?, ending: Ending) -> Bool {
     and any execute(_, _, _, line) returned ended { wanted == line and ended == ending }
 }
 
-const time_to_clean_up = 2s
+const wait_for_last_command = 2s  // For all that it started to be killed, and let go of its lock.
+const grace_after_sigterm = 2s
+const wait_for_log_writer = 2s
+
 const lock_descriptor = 50  // Scripts use the low numbers for their own files.
 
 // Runs the line in $1 under a subshell that only waits for it, and so keeps the locks even if the
@@ -86,17 +91,33 @@ fn execute(hold: Hold, change: Change, verb: Str, line: Str) -> Ending {
   step = change.step()
 
   // If the keeper is killed, the command seems to end but its children run on.
-  command_lock = hold.lock_for_command(time_to_clean_up)
+  command_lock = hold.lock_for_command(wait_for_last_command)
     else fail Unstoppable { id: change.plan.id }
-  (owners_copy, commands_copy) = (copy_for_child(hold.lock), copy_for_child(command_lock))
+  locks = ChildLocks { owner: copy_for_child(hold.lock), command: copy_for_child(command_lock) }
   hold.add_to_log("{verb} {step.name}")
-  (writer, output) = pipe_to_log(hold) catch NotStarted(e) { return :broke(e.reason) }
+  (child, writer) = start(hold, change, line, locks) catch Ending(ending) { return ending }
+  ending = wait_or_stop(child, step.timeout_seconds) else fail Unstoppable { id: change.plan.id }
+
+  // The log is now complete, unless something that couldn't be killed still has the pipe.
+  _ = tasks.limit_waits(wait_for_log_writer, () => exec.wait_for_end(writer))
+  ending
+}
+
+// A command's copies of the change's two locks.
+type ChildLocks { owner: net.Conn, command: net.Conn }
+
+const no_shell = Ending.not_started("the shell can't be run")
+
+// Returns the command and the process that writes its log, or fails with `:not_started`.
+fn start(hold: Hold, change: Change, line: Str, locks: ChildLocks) -> (exec.Child, exec.ChildId) {
+  step = change.step()
+  (writer, output) = pipe_to_log(hold)
 
   // In a tree, all that the command starts dies with it, or with this program. They share the
   // owner's lock, so nobody can take over and check the step while one of them could still book it.
   options = exec.Start {
     group: :tree(0s),
-    extra_fds: [owners_copy.id(), commands_copy.id()],
+    extra_fds: [locks.owner.id(), locks.command.id()],
     first_extra_fd: lock_descriptor,
     output: :conn(output.id()),
     error: :same_as_output,
@@ -111,33 +132,13 @@ fn execute(hold: Hold, change: Change, verb: Str, line: Str) -> Ending {
   command = exec.any_program("/bin/sh", ["-c", lock_holder, "rebook", line])
   started = exec.start(command, options)
   drop(output)
-  child = match take started {
-    :started(running) => running
-    :not_runnable => return :broke(no_shell)
-    :failed(:not_folder) => return :broke("its folder is missing")
-    :failed(reason) => return :broke("{reason}")
+  match take started {
+    :started(child) => (child, writer)
+    :not_runnable => fail no_shell
+    :failed(:not_folder) => fail Ending.not_started("its folder is missing")
+    :failed(reason) => fail Ending.not_started("{reason}")
   }
-
-  limit = if step.timeout_seconds is some(seconds) {
-    Duration.from_seconds(seconds)
-  } else {
-    forever
-  }
-
-  ending = tasks.limit_waits(limit, () => watch(child))
-  is_running = ending is :timed_out | :wanted_terminal
-  if is_running and exec.stop(child, :term, time_to_clean_up) is :timed_out {
-    fail Unstoppable { id: change.plan.id }
-  }
-
-  // The log is now complete, unless something that couldn't be killed still has the pipe.
-  _ = tasks.limit_waits(time_to_clean_up, () => exec.wait_for_end(writer))
-  ending
 }
-
-data NotStarted { reason: Text }
-
-const no_shell = "the shell can't be run"
 
 // A command that had the log itself would erase it by opening /dev/stdout, so it gets a pipe. The
 // process that reads that ends when the pipe is closed. Like the command, it goes on if this
@@ -145,7 +146,7 @@ const no_shell = "the shell can't be run"
 fn pipe_to_log(hold: Hold) -> (exec.ChildId, net.Conn) {
   (reading_end, writing_end) = match Exec.pipe() {
     :ok(reading, writing) => (reading, writing)
-    :failed(reason) => fail NotStarted { reason: "{reason}" }
+    :failed(reason) => fail Ending.not_started("{reason}")
   }
 
   options = exec.Start {
@@ -156,9 +157,19 @@ fn pipe_to_log(hold: Hold) -> (exec.ChildId, net.Conn) {
 
   match exec.start_detached(exec.any_program("/bin/sh", ["-c", log_writer]), options) {
     :started(writer) => (writer, writing_end)
-    :not_runnable => fail NotStarted { reason: no_shell }
-    :failed(reason) => fail NotStarted { reason: "{reason}" }
+    :not_runnable => fail no_shell
+    :failed(reason) => fail Ending.not_started("{reason}")
   }
+}
+
+// Waits for the command to end, and stops it if it times out or prompts. Returns none if it can't
+// be stopped.
+fn wait_or_stop(child: exec.Child, timeout_seconds: Seconds?) -> Ending? {
+  limit = if timeout_seconds is some(seconds) { Duration.from_seconds(seconds) } else { forever }
+  ending = tasks.limit_waits(limit, () => watch(child))
+  is_running = ending is :timed_out | :wanted_terminal
+  if is_running and exec.stop(child, :term, grace_after_sigterm) is :timed_out { return none }
+  ending
 }
 
 // A command runs in the background, so the kernel stops it with one of these if it prompts at the

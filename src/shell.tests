@@ -31,7 +31,7 @@ test "a command that hangs is stopped" {
 }
 
 test "a shell that won't start is an ending like any other" {
-  expect run_with(Script { runnable: false }) is :broke(_)
+  expect run_with(Script { runnable: false }) is :not_started(_)
 }
 
 test finding_of {

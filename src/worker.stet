@@ -246,7 +246,7 @@ fn undo_confirmed_step(desk: Desk, hold: Hold, edit change: Change) -> Ending {
     fail e
   }
 
-  if ending is :broke(_) {
+  if ending is :not_started(_) {
     change = still_confirmed
     desk.save(hold, change)
   }
