@@ -40,6 +40,8 @@ pub data Step {
 pub data Plan { id: Id, musicians: List<Label>, steps: List<Step> }
   where not musicians.is_empty(), "a change needs at least one musician",
     not steps.is_empty(), "a change needs at least one step",
+    // This only picks the message for a step that the next rule would refuse anyway. The rule
+    // against blank names is NewPlan's, which isn't tested until all of these have passed.
     steps.all(step => step.is_within(musicians) or are_visible(step.musicians else [])),
     "a musician's name can't be blank",
     steps.all(step => step.is_within(musicians)), "a step's musicians must be some of the change's",
