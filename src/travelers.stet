@@ -13,7 +13,7 @@ pub type Row {
   pub readonly kind: Text,
   details: Text? = none,
   is_unconfirmed: Bool = false,
-  latest_change: Text? = none,
+  from_offered_by: Text? = none,  // The last change that had a chance to say what the traveler had.
 }
 
 pub const no_details = "nothing on record"
@@ -92,10 +92,12 @@ fn replay_step(
 fn Row.start_from(edit self, from: Label?, change_id: Str, canceled: CanceledBookings) {
   claim @is_unconfirmed == old @is_unconfirmed
 
+  if @details is not none { return }
+
   // A second step's `from` is what the first would have made, and that may never have happened.
-  if @latest_change == change_id { return }
-  @latest_change = change_id
-  if @details is none and from is some(had) and not canceled.hides_from(had) { @details = had }
+  if @from_offered_by == change_id { return }
+  @from_offered_by = change_id
+  if from is some(had) and not canceled.hides_from(had) { @details = had }
 }
 
 fn Row.add_step(edit self, shown: ShownStep) {
