@@ -174,7 +174,7 @@ check sees it and its undo is run.
 `undo` of a finished change settles or waits for the changes that have its musicians, as `run` does.
 Then it reserves them again, and undoes the steps that the change made, like any change that has turned
 back. For those steps' rows, the report goes back to what was on record before the change,
-and ignores what was said between the change and its taking back.
+and ignores what any undone change said of them between this one and its taking back.
 
 An unsettled change is called off, and then settled or waited for. A living owner lets the command that
 it has begun end, begins no other step's, and turns back, unless it's past its irreversible step by
@@ -192,10 +192,10 @@ that this one made itself. A step with no arrangement matches every kind.
 nothing, and doesn't wait for musicians. Any file with that id, even the same one, then runs as a new
 change, which adds to the old one's log.
 
-The report reads as if the change had never been run, except that **a booking that it undid stays out of
-it**. A later `from` that names the booking is still ignored, and so is what was said of its row between
-the change and its taking back, under any name. The record is kept for this in the desk's `forgotten/`,
-so leave it there.
+The report reads as if the change had never been run, except that a booking that it undid stays out of
+it, within the [limits](#limits). A later `from` that names the booking is still ignored, and so is what
+was said of its row between the change and its taking back, under any name. The record is kept for this in
+the desk's `forgotten/`, so leave it there.
 
 ## Reading the report
 A traveler has one arrangement of each `kind`, and the report shows the latest that's on record. To see
